@@ -1,0 +1,6 @@
+// The reasons that an order can need a person.
+
+pub type Concern = still_open | disagreement(ItemHistory) | item_billed_twice(item: Text)
+
+// What each source says about one item.
+pub data ItemHistory { item: Text, ordered: Int, handed_over: Int, picked_up: Int, delivered: Int }

@@ -1,0 +1,23 @@
+// What the three services know about an order, in the shape of their JSON. No list of items has a
+// default, so that a reply that leaves one out is never read as "nothing arrived".
+import json { Json }
+import ./money { Piasters }
+
+pub type Quantity = Int where 0 <= it <= 1_000_000
+
+// How many there are of each item. An item that's left out has none.
+pub type Counts = Map<Text, Quantity>
+
+// ## The restaurant's record
+
+pub data Ticket { is_closed: Bool, handed_over: Counts }
+pub Ticket is Json
+
+// ## The courier's record
+
+pub data Trip { is_closed: Bool, picked_up: Counts, delivered: Counts }
+pub Trip is Json
+
+// ## The payment service's record
+
+pub data Line { item: Text, quantity: Quantity, unit_price: Piasters }
