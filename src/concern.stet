@@ -1,6 +1,11 @@
 // The reasons that an order can need a person.
 
-pub type Concern = still_open | disagreement(ItemHistory) | item_billed_twice(item: Text)
+pub type Concern =
+  | still_open
+  | disagreement(ItemHistory)
+  | item_billed_twice(item: Text)
+  | bill_too_large
+  | discount_too_large(code: Text)
 
 // What each source says about one item.
 pub data ItemHistory { item: Text, ordered: Int, handed_over: Int, picked_up: Int, delivered: Int }

@@ -21,3 +21,7 @@ pub Trip is Json
 // ## The payment service's record
 
 pub data Line { item: Text, quantity: Quantity, unit_price: Piasters }
+
+// `amount` is what the discount took off at checkout. It covers the whole order unless it names
+// `items`. Its conditions, such as a minimum spend, aren't read, since it has already been earned.
+pub data Discount { code: Text, amount: Piasters, items: List<Text>? }

@@ -1,0 +1,111 @@
+// Works out what the items that arrived, and those that didn't, cost after shared discounts.
+import ./concern { Concern }
+import ./delivery { Tally }
+import ./money { Piasters }
+import ./records { Discount }
+
+pub data FoodCost { arrived: Piasters, missing: Piasters }
+
+// The items of one line that all arrived, or that all went missing.
+data Portion { item: Text, cost: Piasters }
+
+// Applies the discounts in the bill's order, each to what the earlier ones left.
+pub fn food_cost(tallies: [Tally], discounts: [Discount]) -> FoodCost {
+  // **Discounts are kept.** Each one still counts in full, however little arrived.
+  claim if succeeds {
+    result.arrived + result.missing
+      == arrived_at_menu_price(tallies)
+        + missing_at_menu_price(tallies)
+        - discounts.sum(discount => discount.amount)
+  }
+
+  // Neither side is ever priced above the menu.
+  claim if succeeds {
+    result.arrived <= arrived_at_menu_price(tallies)
+      and result.missing <= missing_at_menu_price(tallies)
+  }
+
+  var arrived = List<Portion>(), missing = List<Portion>()
+  for at, tally in tallies {
+    invariant total(arrived) == arrived_at_menu_price(tallies[..at])
+    invariant total(missing) == missing_at_menu_price(tallies[..at])
+
+    arrived.push(Portion { item: tally.item, cost: in_range(tally.arrived * tally.unit_price) })
+    missing.push(Portion { item: tally.item, cost: in_range(tally.missing * tally.unit_price) })
+  }
+
+  _ = in_range(cost_of(arrived) + cost_of(missing))
+
+  for at, discount in discounts {
+    invariant total(arrived) <= arrived_at_menu_price(tallies)
+    invariant total(missing) <= missing_at_menu_price(tallies)
+    invariant total(arrived) + total(missing)
+      == arrived_at_menu_price(tallies)
+        + missing_at_menu_price(tallies)
+        - discounts[..at].sum(earlier => earlier.amount)
+
+    share_discount(discount, edit arrived, edit missing)
+  }
+
+  FoodCost { arrived: cost_of(arrived), missing: cost_of(missing) }
+}
+
+spec fn arrived_at_menu_price(tallies: [Tally]) -> Int {
+  tallies.sum(tally => tally.arrived * tally.unit_price)
+}
+
+spec fn missing_at_menu_price(tallies: [Tally]) -> Int {
+  tallies.sum(tally => tally.missing * tally.unit_price)
+}
+
+spec fn total(portions: [Portion]) -> Int { portions.sum(portion => portion.cost) }
+
+fn in_range(amount: Int) -> Piasters { Piasters.of(amount) else fail Concern.bill_too_large }
+
+fn cost_of(portions: [Portion]) -> Int { portions.sum(portion => portion.cost) }
+
+// Shares a discount among the items that it covers, in proportion to their cost.
+fn share_discount(discount: Discount, edit arrived: [Portion], edit missing: [Portion]) {
+  claim total(arrived) <= total(old arrived) and total(missing) <= total(old missing)
+  claim if succeeds {
+    total(arrived) + total(missing) == total(old arrived) + total(old missing) - discount.amount
+  }
+
+  // **What arrived keeps its share,** to the last fraction of a piaster.
+  claim if succeeds {
+    (total(old arrived) - total(arrived))
+        * (covered_costs(discount, old arrived).sum() + covered_costs(discount, old missing).sum())
+      >= discount.amount * covered_costs(discount, old arrived).sum()
+  }
+
+  arrived_costs = covered_costs(discount, arrived)
+  missing_costs = covered_costs(discount, missing)
+  covered: Int = arrived_costs.sum() + missing_costs.sum()
+  if discount.amount > covered { fail Concern.discount_too_large(discount.code) }
+  if discount.amount == 0 { return }
+
+  // Rounding down leaves the odd piaster with what arrived, which favors the customer.
+  off_missing = discount.amount * missing_costs.sum() / covered
+  take_off(edit missing, money.split(off_missing, missing_costs))
+  take_off(edit arrived, money.split(discount.amount - off_missing, arrived_costs))
+}
+
+// Returns each portion's cost, or 0 if the discount doesn't cover it.
+fn covered_costs(discount: Discount, portions: [Portion]) -> List<Piasters> {
+  portions.map(portion => if covers(discount, portion.item) { portion.cost } else { 0 })
+}
+
+fn covers(discount: Discount, item: Text) -> Bool {
+  if discount.items is some(items) { items.has(item) } else { true }
+}
+
+fn take_off(edit portions: [Portion], shares: [Piasters]) {
+  proved require shares.size == portions.size
+  claim total(portions) == total(old portions) - shares.sum()
+
+  for at, share in shares {
+    invariant total(portions) == total(old portions) - shares[..at].sum()
+
+    portions[at].cost -= share
+  }
+}
