@@ -3,6 +3,14 @@
 import json { Json }
 import ./money { Piasters }
 
+// The id of an order or a payment. It goes into addresses, headers and file names as it is.
+pub type Id = Text where is_id(it), "must be 1 to 64 letters, digits, dashes or underscores"
+
+fn is_id(text: Str) -> Bool {
+  1 <= text.size <= 64
+    and text.bytes.all(byte => byte.is_letter() or byte.is_digit() or byte is '-' | '_')
+}
+
 pub type Quantity = Int where 0 <= it <= 1_000_000
 
 // How many there are of each item. An item that's left out has none.
@@ -20,8 +28,23 @@ pub Trip is Json
 
 // ## The payment service's record
 
+pub data Statement {
+  order: Id,
+  lines: List<Line>,
+  discounts: List<Discount>,
+  delivery_fee: Piasters,
+  payments: List<Payment>,
+}
+
+pub Statement is Json
+
 pub data Line { item: Text, quantity: Quantity, unit_price: Piasters }
 
 // `amount` is what the discount took off at checkout. It covers the whole order unless it names
 // `items`. Its conditions, such as a minimum spend, aren't read, since it has already been earned.
 pub data Discount { code: Text, amount: Piasters, items: List<Text>? }
+
+// Money that was really collected. Cash is paid to the courier, at the door.
+pub data Payment { id: Id, method: Method, amount: Piasters }
+
+pub type Method = card | cash | voucher
