@@ -33,7 +33,7 @@ pub data Statement {
   lines: List<Line>,
   discounts: List<Discount>,
   delivery_fee: Piasters,
-  payments: List<Payment>,
+  payments: Payments,
 }
 
 pub Statement is Json
@@ -44,7 +44,17 @@ pub data Line { item: Text, quantity: Quantity, unit_price: Piasters }
 // `items`. Its conditions, such as a minimum spend, aren't read, since it has already been earned.
 pub data Discount { code: Text, amount: Piasters, items: List<Text>? }
 
+pub type Payments = List<Payment>
+  where every i in 0..it.size {
+    every j in 0..i { it[i].id != it[j].id }
+  }, "has an id twice"
+
 // Money that was really collected. Cash is paid to the courier, at the door.
-pub data Payment { id: Id, method: Method, amount: Piasters }
+pub data Payment { id: Id, method: Method, amount: Piasters, refunds: List<Refund> }
 
 pub type Method = card | cash | voucher
+
+// `key` is the idempotency key that it was requested with. One that was made by hand may have none.
+pub data Refund { key: Text?, amount: Piasters, status: RefundStatus }
+
+pub type RefundStatus = pending | done | declined

@@ -5,7 +5,7 @@ import ./records { Discount, Line, Method, Payment, Quantity, Statement, Ticket,
 
 // Each payment is named after its method.
 pub fn paid_by(method: Method, amount: Piasters) -> Payment {
-  Payment { id: "{method.name}-1", method, amount }
+  Payment { id: "{method.name}-1", method, amount, refunds: [] }
 }
 
 // Two koshari and a feteer at 50 pounds each, with 30 pounds off and 15 for delivery. So each dish

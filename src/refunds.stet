@@ -1,0 +1,153 @@
+// Decides which refunds an order still needs. The same records always give the same plan, however
+// much of it has been carried out, so a run that was cut short can be picked up by the next.
+import ./concern { Concern }
+import ./money { Piasters }
+import ./records { Id, Method, Payment, Payments, Refund }
+
+// The part of a loss that goes back to one payment.
+pub data Share { payment: Id, method: Method, amount: Piasters }
+
+pub data Plan { loss: Piasters, shares: List<Share> }
+
+// `unsent` has the plan's shares that the payment service doesn't list.
+pub type Step = settled | send(plan: Plan, unsent: List<Share>)
+
+const key_prefix = "makegood:"
+
+// Every attempt at a share has the same key, in every run. An id can't contain a colon.
+pub fn key_for(order: Id, payment: Id) -> Text { "{key_prefix}{order}:{payment}" }
+
+fn is_ours(refund: Refund) -> Bool { refund.key is some(key) and key.starts_with(key_prefix) }
+
+// What has gone back to a payment, or is on its way.
+pub spec fn committed(payment: Payment) -> Int {
+  payment.refunds.sum(refund => if refund.status is :declined { 0 } else { refund.amount })
+}
+
+spec fn from_others(payment: Payment) -> Int {
+  payment.refunds.sum(refund => if is_ours(refund) or refund.status is :declined {
+    0
+  } else {
+    refund.amount
+  })
+}
+
+pub spec fn completed(payment: Payment) -> Int {
+  payment.refunds.sum(refund => if refund.status is :done { refund.amount } else { 0 })
+}
+
+// The share goes to a payment that has room for it, and that has had no refund from this program.
+pub spec fn is_safe(share: Share, payments: [Payment]) -> Bool {
+  any payment in payments {
+    payment.id == share.payment
+      and committed(payment) + share.amount <= payment.amount
+      and not payment.refunds.any(refund => is_ours(refund))
+  }
+}
+
+// `earlier` is the plan that refunds were begun under, if any were. Fails with a Concern if the
+// order isn't settled and there's nothing safe to send.
+pub fn next_step(loss: Piasters, payments: Payments, earlier: Plan?) -> Step {
+  require loss <= payments.sum(payment => payment.amount)
+
+  claim if succeeds and result is :settled { payments.sum(payment => completed(payment)) >= loss }
+
+  // **Never more than was paid,** counting refunds that anyone else has made.
+  claim if succeeds and result is :send(_, unsent) {
+    (every share in unsent { is_safe(share, payments) }) and every i in 0..unsent.size {
+      every j in 0..i { unsent[i].payment != unsent[j].payment }
+    }
+  }
+
+  // Nor more than was lost.
+  claim if succeeds and result is :send(_, unsent) {
+    payments.sum(payment => committed(payment)) + unsent.sum(share => share.amount) <= loss
+  }
+
+  for payment in payments {
+    if refunded_by_us(payment) + refunded_by_others(payment) > payment.amount {
+      fail Concern.over_refunded(payment.id)
+    }
+  }
+
+  if earlier is some(begun) and begun.loss != loss { fail Concern.records_changed }
+  if payments.sum(payment => returned_to(payment)) >= loss { return :settled }
+
+  amounts = divide(loss, payments)
+  var shares = List<Share>(), unsent = List<Share>()
+  for at, payment in payments {
+    invariant every share in unsent { is_safe(share, payments) }
+    invariant every share in unsent {
+      any j in 0..at { payments[j].id == share.payment }
+    }
+
+    invariant every i in 0..unsent.size {
+      every j in 0..i { unsent[i].payment != unsent[j].payment }
+    }
+
+    invariant unsent.is_empty() or amounts.sum() > 0
+    invariant payments[..at].sum(seen => committed(seen)) + unsent.sum(share => share.amount)
+      <= payments[..at].sum(seen => from_others(seen)) + amounts[..at].sum()
+
+    share = Share { payment: payment.id, method: payment.method, amount: amounts[at] }
+    if share.amount > 0 { shares.push(share) }
+
+    if payment.refunds.any(refund => is_ours(refund)) {
+      if requested_by_us(payment) != share.amount { fail Concern.records_changed }
+    } else if share.amount > 0 {
+      unsent.push(share)
+    }
+  }
+
+  plan = Plan { loss, shares }
+  if earlier is some(begun) and begun != plan { fail Concern.records_changed }
+  if unsent.is_empty() { fail what_holds_up(payments) }
+
+  :send(plan, unsent)
+}
+
+// Divides what others haven't refunded among the payments, in proportion to what's left of each. So
+// a voucher never turns into money on a card, or the other way around.
+fn divide(loss: Piasters, payments: [Payment]) -> List<Piasters> {
+  proved require loss <= payments.sum(payment => payment.amount)
+  claim result.size == payments.size
+  claim every at, payment in payments { from_others(payment) + result[at] <= payment.amount }
+  claim result.sum() == max(loss - payments.sum(payment => from_others(payment)), 0)
+
+  by_others: Int = payments.sum(payment => refunded_by_others(payment))
+  room = payments.map(payment => Piasters(payment.amount - refunded_by_others(payment)))
+  money.split(max(loss - by_others, 0), room)
+}
+
+fn what_holds_up(payments: [Payment]) -> Concern {
+  for payment in payments {
+    if payment.refunds.any(refund => is_ours(refund) and refund.status is :declined) {
+      return :refund_declined(payment.id)
+    }
+  }
+
+  :refund_pending
+}
+
+// Returns what has finished going back to a payment.
+pub fn returned_to(payment: Payment) -> Int {
+  payment.refunds.sum(refund => if refund.status is :done { refund.amount } else { 0 })
+}
+
+fn requested_by_us(payment: Payment) -> Int {
+  payment.refunds.sum(refund => if is_ours(refund) { refund.amount } else { 0 })
+}
+
+fn refunded_by_us(payment: Payment) -> Int {
+  payment.refunds.sum(refund => if is_ours(refund) { unless_declined(refund) } else { 0 })
+}
+
+fn refunded_by_others(payment: Payment) -> Int {
+  claim result == from_others(payment)
+
+  payment.refunds.sum(refund => if is_ours(refund) { 0 } else { unless_declined(refund) })
+}
+
+fn unless_declined(refund: Refund) -> Piasters {
+  if refund.status is :declined { 0 } else { refund.amount }
+}

@@ -1,0 +1,74 @@
+import ./records { RefundStatus }
+import ./samples { paid_by }
+
+fn ours(amount: Piasters, status: RefundStatus) -> Refund {
+  Refund { key: key_for("A1", "card-1"), amount, status }
+}
+
+fn by_hand(amount: Piasters, status: RefundStatus) -> Refund {
+  Refund { key: none, amount, status }
+}
+
+// 90 pounds by card, which has had these refunds, and 30 by voucher.
+fn card_and_voucher(refunds: [Refund]) -> Payments {
+  [Payment { ..paid_by(:card, 9000), refunds }, paid_by(:voucher, 3000)]
+}
+
+fn share(method: Method, amount: Piasters) -> Share {
+  Share { payment: "{method.name}-1", method, amount }
+}
+
+fn first_plan() -> Plan {
+  Plan { loss: 4000, shares: [share(:card, 3000), share(:voucher, 1000)] }
+}
+
+test "a loss goes back in proportion to how it was paid" {
+  expect next_step(4000, card_and_voucher([]), none) == :send(first_plan(), first_plan().shares)
+  expect next_step(0, card_and_voucher([]), none) == :settled
+}
+
+test "a share that the service lists isn't sent again, even without the earlier plan" {
+  payments = card_and_voucher([ours(3000, each(RefundStatus.all))])
+  earlier = if each(true, false) { some(first_plan()) } else { none }
+  expect next_step(4000, payments, earlier) == :send(first_plan(), [share(:voucher, 1000)])
+}
+
+test "what someone else has refunded counts, unless it was declined" {
+  expect next_step(7000, card_and_voucher([by_hand(6000, each(:done, :pending))]), none)
+      is :send(_, unsent)
+    and unsent == [share(:card, 500), share(:voucher, 500)]
+  expect next_step(4000, card_and_voucher([by_hand(4000, :declined)]), none)
+    == :send(first_plan(), first_plan().shares)
+  expect next_step(4000, card_and_voucher([by_hand(5000, :done)]), none) == :settled
+}
+
+test "an order isn't settled while a refund is pending or declined" {
+  expect next_step(
+    4000,
+    card_and_voucher([by_hand(4000, :pending)]),
+    none,
+  ) fails Concern.refund_pending
+  card = Payment { ..paid_by(:card, 9000), refunds: [ours(4000, :declined)] }
+  expect next_step(4000, [card], none) fails Concern.refund_declined("card-1")
+}
+
+test "a person can finish what was declined" {
+  payments = card_and_voucher([ours(3000, :declined), by_hand(4000, :done)])
+  expect next_step(4000, payments, first_plan()) == :settled
+}
+
+test "nothing more is sent once the records no longer give the same plan" {
+  expect next_step(each(0, 4001), card_and_voucher([]), first_plan()) fails Concern.records_changed
+  expect next_step(
+    4000,
+    card_and_voucher([by_hand(100, :done)]),
+    first_plan(),
+  ) fails Concern.records_changed
+  expect next_step(4000, card_and_voucher([ours(2999, :done)]), none) fails Concern.records_changed
+}
+
+test "a payment that has already had more than it paid needs a person" {
+  expect next_step(0, card_and_voucher([by_hand(9001, :done)]), none) fails Concern.over_refunded(
+    "card-1"
+  )
+}
