@@ -1,4 +1,5 @@
 // The reasons that an order can need a person.
+import ./money { in_pounds }
 
 pub type Concern =
   | still_open
@@ -15,3 +16,24 @@ pub type Concern =
 
 // What each source says about one item.
 pub data ItemHistory { item: Text, ordered: Int, handed_over: Int, picked_up: Int, delivered: Int }
+
+// Words a concern for the person who has to deal with it.
+pub fn Concern.describe(self) -> Text {
+  match self {
+    :still_open => "the restaurant or the courier hasn't closed the order"
+    :disagreement(history) => "the sources disagree about {history.item}: {history.counts()}"
+    :cash_without_delivery => "cash was collected at the door, but the courier delivered nothing"
+    :item_billed_twice(item) => "the bill has more than one line for {item}"
+    :bill_too_large => "the bill is too large to be real"
+    :discount_too_large(code) => "the discount {code} is worth more than the items that it covers"
+    :overpaid(paid, billed) => "{in_pounds(paid)} was paid for a bill of {in_pounds(billed)}"
+    :over_refunded(payment) => "the refunds of {payment} already add up to more than it paid"
+    :records_changed => "the records have changed since refunds began"
+    :refund_declined(payment) => "the refund to {payment} was declined"
+    :refund_pending => "a refund is still pending"
+  }
+}
+
+fn ItemHistory.counts(self) -> Text {
+  "{@ordered} ordered, {@handed_over} handed over, {@picked_up} picked up, {@delivered} delivered"
+}
