@@ -1,0 +1,33 @@
+// Reads the support lead's list of orders.
+import ./records { Id }
+
+pub data BadLine { number: Int }
+
+// Each line has one id, or is blank, or is a comment that begins with #. An order that's listed
+// twice counts once, so that two tasks never refund it at the same time.
+pub fn parse(text: Str) -> List<Id> {
+  claim if succeeds {
+    every i in 0..result.size {
+      every j in 0..i { result[i] != result[j] }
+    }
+  }
+
+  var orders = Set<Id>()
+  for index, line in text.lines() {
+    id = line.trim()
+    if id.is_empty() or id.starts_with("#") { continue }
+    orders.add(Id.of(id) else fail BadLine { number: index + 1 })
+  }
+
+  orders.keys()
+}
+
+test "blank lines, comments and repeats are skipped" {
+  expect parse("\u{feff}# Zamalek\r\nB-2\r\n\r\n  A_1 \nB-2").join(" ") == "B-2 A_1"
+  expect parse("").is_empty()
+}
+
+test "a line that isn't an id is refused" {
+  bad = each("A 2", "../A2", "A:2", "طلب", "A".repeat(65))
+  expect parse("A1\n{bad}\n") fails BadLine { number: 2 }
+}
