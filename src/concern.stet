@@ -1,7 +1,12 @@
 // The reasons that an order can need a person.
 import ./money { in_pounds }
 
+pub type Service = restaurant | courier | payment
+
 pub type Concern =
+  | no_answer(Service, why: Text)
+  | refused(Service, status: u16)
+  | unknown_order(Service)
   | still_open
   | disagreement(ItemHistory)
   | cash_without_delivery
@@ -13,6 +18,7 @@ pub type Concern =
   | records_changed
   | refund_declined(payment: Text)
   | refund_pending
+  | refund_owed
 
 // What each source says about one item.
 pub data ItemHistory { item: Text, ordered: Int, handed_over: Int, picked_up: Int, delivered: Int }
@@ -20,6 +26,9 @@ pub data ItemHistory { item: Text, ordered: Int, handed_over: Int, picked_up: In
 // Words a concern for the person who has to deal with it.
 pub fn Concern.describe(self) -> Text {
   match self {
+    :no_answer(service, why) => "the {service.name} service gave no usable answer: {why}"
+    :refused(service, status) => "the {service.name} service refused a request, with {status}"
+    :unknown_order(service) => "the {service.name} service has no record of the order"
     :still_open => "the restaurant or the courier hasn't closed the order"
     :disagreement(history) => "the sources disagree about {history.item}: {history.counts()}"
     :cash_without_delivery => "cash was collected at the door, but the courier delivered nothing"
@@ -31,6 +40,7 @@ pub fn Concern.describe(self) -> Text {
     :records_changed => "the records have changed since refunds began"
     :refund_declined(payment) => "the refund to {payment} was declined"
     :refund_pending => "a refund is still pending"
+    :refund_owed => "a refund is owed"
   }
 }
 

@@ -1,0 +1,61 @@
+// The calls to the restaurant, courier and payment services. Each fails with a Concern.
+import json { Json }
+import tasks
+import web
+import ./concern { Concern, Service }
+import ./loss { Evidence }
+import ./records { Id, Statement, Ticket, Trip }
+
+pub type Services { restaurant: web.Client, courier: web.Client, payment: web.Client }
+
+pub fn from_env() -> Services {
+  Services {
+    restaurant: with_retries(web.from_env(url: "RESTAURANT_URL", bearer: "RESTAURANT_TOKEN")),
+    courier: with_retries(web.from_env(url: "COURIER_URL", bearer: "COURIER_TOKEN")),
+    payment: with_retries(web.from_env(url: "PAYMENT_URL", bearer: "PAYMENT_TOKEN")),
+  }
+}
+
+fn with_retries(api: web.Client) -> web.Client {
+  web.Client { ..api, timeout: 10s, retry: web.Retry { max_attempts: 3 } }
+}
+
+// Asks all three services at once.
+pub fn Services.gather(self, order: Id) -> Evidence {
+  (ticket, trip, statement) = tasks.all(
+    () => look_up<Ticket>(:restaurant, @restaurant, "/tickets/{order}"),
+    () => look_up<Trip>(:courier, @courier, "/trips/{order}"),
+    () => @statement(order),
+  )
+  Evidence { ticket, trip, statement }
+}
+
+fn Services.statement(self, order: Id) -> Statement {
+  var statement = look_up<Statement>(:payment, @payment, "/orders/{order}")
+
+  // A service that takes "a1" for "A1" would otherwise let one order be refunded under each name.
+  if statement.order != order { fail Concern.unknown_order(:payment) }
+
+  // Their order decides which gets an odd piaster, so it has to be the same every time.
+  statement.payments = statement.payments.sorted_by(payment => payment.id[..])
+  statement
+}
+
+fn look_up<T: Json + Owned>(service: Service, api: web.Client, path: Url) -> T {
+  reply = api.send(path, web.Request { headers: [("cache-control", "no-cache")] })
+
+  // A 404 is no evidence that nothing arrived, since a wrong address gets one for every order.
+  if reply.status() == 404 { fail Concern.unknown_order(service) }
+  read_reply<T>(service, reply)
+}
+
+fn read_reply<T: Json + Owned>(service: Service, reply: web.SendResult) -> T {
+  :response(response) = reply else fail Concern.no_answer(service, reply.describe())
+  match response.status {
+    200..=299 => response.parse_json<T>() catch e {
+      fail Concern.no_answer(service, e.operator_message())
+    }
+    408 | 409 | 429 | 500..=599 => fail Concern.no_answer(service, "status {response.status}")
+    else => fail Concern.refused(service, response.status)
+  }
+}
