@@ -4,11 +4,12 @@ import ./concern { Concern }
 import ./loss { Loss }
 import ./money { in_pounds }
 import ./records { Id, Method, Payment, RefundStatus }
+import ./refunds { Plan }
 
 pub type Outcome = fine | repaid | needs_person(Concern)
 
 // As much as was found out about an order, so that a person who takes it over needn't start again.
-pub data Findings { loss: Loss? = none, payments: List<Payment> = [] }
+pub data Findings { loss: Loss? = none, payments: List<Payment> = [], plan: Plan? = none }
 
 pub data Entry { order: Id, outcome: Outcome, findings: Findings }
 
@@ -32,6 +33,13 @@ fn Entry.lines(self) -> List<Text> {
   for payment in @findings.payments {
     for refund in payment.refunds {
       lines.push(refund_line(status_word(refund.status), refund.amount, payment.method, payment.id))
+    }
+  }
+
+  // Whoever takes the order over has to know that these may have gone through.
+  if @outcome is :needs_person(_) and @findings.plan is some(plan) {
+    for share in plan.unlisted(@findings.payments) {
+      lines.push(refund_line("unconfirmed", share.amount, share.method, share.payment))
     }
   }
 

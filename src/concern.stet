@@ -18,7 +18,8 @@ pub type Concern =
   | records_changed
   | refund_declined(payment: Text)
   | refund_pending
-  | refund_owed
+  | refund_unconfirmed
+  | journal_failed(why: Text)
 
 // What each source says about one item.
 pub data ItemHistory { item: Text, ordered: Int, handed_over: Int, picked_up: Int, delivered: Int }
@@ -40,7 +41,8 @@ pub fn Concern.describe(self) -> Text {
     :records_changed => "the records have changed since refunds began"
     :refund_declined(payment) => "the refund to {payment} was declined"
     :refund_pending => "a refund is still pending"
-    :refund_owed => "a refund is owed"
+    :refund_unconfirmed => "a refund was attempted, but the payment service hasn't confirmed it"
+    :journal_failed(why) => "the journal can't be used: {why}"
   }
 }
 

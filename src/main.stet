@@ -1,21 +1,24 @@
-// makegood ORDERS
+// makegood ORDERS JOURNAL
 //
 // Settles a list of orders that an outage may have disrupted, and prints an account of them.
 import cli
 import io
 import ./account
+import ./journal
 import ./order_list
 import ./services
 import ./settle
 
-// Refunds what customers lost on the orders listed in ORDERS, one id to a line. Set RESTAURANT_URL,
-// COURIER_URL and PAYMENT_URL, and RESTAURANT_TOKEN, COURIER_TOKEN and PAYMENT_TOKEN.
+// Refunds what customers lost on the orders listed in ORDERS, one id to a line. JOURNAL is a folder
+// for its record of refunds, so name the same one in every run. Set RESTAURANT_URL, COURIER_URL and
+// PAYMENT_URL, and RESTAURANT_TOKEN, COURIER_TOKEN and PAYMENT_TOKEN.
 data Options {
   orders: cli.File,
+  journal: cli.File,
   jobs: Jobs = 16,  // work on this many orders at once
 }
 
-Options is cli.Cli { orders as "ORDERS" }
+Options is cli.Cli { orders as "ORDERS", journal as "JOURNAL" }
 
 type Jobs = Int where it >= 1
 
@@ -35,7 +38,15 @@ fn main() -> u8 {
     return io.report(could_not_start, "makegood: line {bad.number} of the list isn't an order's id")
   }
 
-  entries = settle.settle_all(apis, orders, options.jobs)
+  log = journal.open(options.journal.path()) catch e {
+    if e.reason is :busy {
+      return io.report(could_not_start, "makegood: another run has the journal")
+    }
+
+    return io.report(could_not_start, "makegood: {e}")
+  }
+
+  entries = settle.settle_all(apis, log, orders, options.jobs)
   io.write_stdout(account.render(entries)) catch e {
     return io.report(account_lost, "makegood: can't print the account, so run this again: {e}")
   }

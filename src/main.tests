@@ -4,12 +4,13 @@ import server/scenarios {
   set_peer_behavior, start_command, write_file,
 }
 import ./fakes { FakeServices }
+import ./loss
 import ./samples { dinner, paid_by }
 
 with scenarios
 with Peers = FakeServices {}
 
-const command = "orders"
+const command = "orders journal"
 
 // Runs a test's commands on a machine where the file `orders` has this list.
 fn with_list(list: Str, scene: fn()) {
@@ -84,6 +85,68 @@ test "the services are asked at once, about several orders at once" {
     start = Clock.now()
     expect run_command("{command} --jobs 2").exit_code == 0
     expect 8s <= Clock.now() - start < 12s
+  })
+}
+
+// ## Refunding
+
+// The feteer never arrived, so 40 pounds are owed: 24 to the card, 12 as credit and 4 to the
+// voucher.
+fn short_dinner() -> loss.Evidence {
+  dinner(2, 0, [paid_by(:card, 8100), paid_by(:cash, 4050), paid_by(:voucher, 1350)])
+}
+
+test "a loss goes back the ways that it was paid, and only once" {
+  Peers.add("A1", short_dinner())
+  with_list("A1\nA1\n", () => {
+    stdout = """
+      A1: repaid
+        lost 40.00 EGP, for 1 x feteer
+        returned 24.00 EGP to the card (card-1)
+        returned 12.00 EGP as cash credit (cash-1)
+        returned 4.00 EGP to the voucher (voucher-1)
+      1 order: 1 repaid, 0 fine, 0 needing a person
+
+      """
+    expect run_command(command) == CommandResult { stdout }
+    expect run_command(command) == CommandResult { stdout }
+    expect run_command("orders another-journal") == CommandResult { stdout }
+    expect Peers.returned("A1") == [2400, 1200, 400]
+  })
+}
+
+test "a card's refund that's declined or pending doesn't move to another payment" {
+  Peers.add("A1", short_dinner())
+  Peers.card_refund_status = each(:declined, :pending)
+  with_list("A1\n", () => {
+    for _ in 0..2 {
+      run = run_command(command)
+      expect run.exit_code == 1
+      expect run.stdout.contains("  {Peers.card_refund_status.name} 24.00 EGP to the card")
+      expect Peers.returned("A1") == [0, 1200, 400]
+    }
+  })
+}
+
+test "a refund that's refused needs a person" {
+  Peers.add("A1", short_dinner())
+  with_list("A1\n", () => {
+    set_peer_behavior("payment", Behavior { path: "/orders/A1/refunds", response: :status(403) })
+    since = checkpoint()
+    run = run_command(command)
+    expect run.stdout.starts_with(
+      "A1: needs a person: the payment service refused a request, with 403"
+    )
+    expect since.outgoing_calls("POST").size == 3
+  })
+}
+
+test "nothing is sent for an order whose record in the journal is damaged" {
+  Peers.add("A1", short_dinner())
+  with_list("A1\n", () => {
+    write_file("journal/A1.json", each("", "\{\}"))
+    expect run_command(command).stdout.starts_with("A1: needs a person: the journal can't be used")
+    expect Peers.returned("A1") == [0, 0, 0]
   })
 }
 

@@ -56,5 +56,6 @@ pub type Method = card | cash | voucher
 
 // `key` is the idempotency key that it was requested with. One that was made by hand may have none.
 pub data Refund { key: Text?, amount: Piasters, status: RefundStatus }
+pub Refund is Json
 
 pub type RefundStatus = pending | done | declined

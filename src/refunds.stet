@@ -92,7 +92,7 @@ pub fn next_step(loss: Piasters, payments: Payments, earlier: Plan?) -> Step {
     share = Share { payment: payment.id, method: payment.method, amount: amounts[at] }
     if share.amount > 0 { shares.push(share) }
 
-    if payment.refunds.any(refund => is_ours(refund)) {
+    if has_ours(payment) {
       if requested_by_us(payment) != share.amount { fail Concern.records_changed }
     } else if share.amount > 0 {
       unsent.push(share)
@@ -129,8 +129,17 @@ fn what_holds_up(payments: [Payment]) -> Concern {
   :refund_pending
 }
 
+// Returns the shares that these payments show no sign of.
+pub fn Plan.unlisted(self, payments: [Payment]) -> List<Share> {
+  @shares.filter(
+    share => not payments.any(payment => payment.id == share.payment and has_ours(payment))
+  )
+}
+
+fn has_ours(payment: Payment) -> Bool { payment.refunds.any(refund => is_ours(refund)) }
+
 // Returns what has finished going back to a payment.
-pub fn returned_to(payment: Payment) -> Int {
+fn returned_to(payment: Payment) -> Int {
   payment.refunds.sum(refund => if refund.status is :done { refund.amount } else { 0 })
 }
 

@@ -4,7 +4,9 @@ import tasks
 import web
 import ./concern { Concern, Service }
 import ./loss { Evidence }
-import ./records { Id, Statement, Ticket, Trip }
+import ./money { Piasters }
+import ./records { Id, Refund, Statement, Ticket, Trip }
+import ./refunds { Share }
 
 pub type Services { restaurant: web.Client, courier: web.Client, payment: web.Client }
 
@@ -39,6 +41,25 @@ fn Services.statement(self, order: Id) -> Statement {
   // Their order decides which gets an odd piaster, so it has to be the same every time.
   statement.payments = statement.payments.sorted_by(payment => payment.id[..])
   statement
+}
+
+data RefundRequest is Json { payment: Id, amount: Piasters }
+
+// Makes one attempt. If it fails with `no_answer`, the money may have gone, or may still go.
+pub fn Services.refund(self, order: Id, share: Share) -> Refund {
+  key = refunds.key_for(order, share.payment)
+  body = json.encode(RefundRequest { payment: share.payment, amount: share.amount })
+
+  // `:once` stops the client from repeating the call without checking what became of it.
+  call = web.Request {
+    method: "POST",
+    headers: [("idempotency-key", key)],
+    body: :json(body),
+    effect: :once,
+  }
+
+  refund = read_reply<Refund>(:payment, @payment.send("/orders/{order}/refunds", call))
+  Refund { ..refund, key }
 }
 
 fn look_up<T: Json + Owned>(service: Service, api: web.Client, path: Url) -> T {

@@ -6,6 +6,6 @@ set -eu
 
 echo A1 > orders
 code=0
-env -u RESTAURANT_URL "$PROGRAM" orders 2> err || code=$?
+env -u RESTAURANT_URL "$PROGRAM" orders journal 2> err || code=$?
 test "$code" = 2
 grep -q RESTAURANT_URL err

@@ -1,0 +1,43 @@
+// Remembers which orders may have a refund on its way, so that a restart knows to check before it
+// sends. It's a folder with a file for each order that refunds were begun for.
+import io
+import json { Json }
+import ./concern { Concern }
+import ./records { Id }
+import ./refunds { Plan }
+
+// No other run can open the journal while this value lasts.
+pub type Journal { folder: Path, lock: io.Lock }
+
+data Record { plan: Plan }
+Record is Json { is_saved = true }
+
+// Fails with `busy` if another run has it open.
+pub fn open(folder: Path) -> Journal {
+  io.make_folders(folder)
+  Journal { folder, lock: io.lock("{folder}/", 0s) }
+}
+
+pub fn Journal.load(self, order: Id) -> Plan? {
+  saved = io.read(@file_for(order)) catch e {
+    if e.reason is :missing { return none }
+    fail Concern.journal_failed("{e}")
+  }
+
+  record = json.decode_saved<Record>(saved) catch e {
+    fail Concern.journal_failed("{order}.json is damaged: {e}")
+  }
+
+  record.plan
+}
+
+// Once this returns, the plan survives a power cut.
+pub fn Journal.save(self, order: Id, plan: Plan) {
+  claim if succeeds { io.save returned _ }
+
+  io.save(@file_for(order), json.encode(Record { plan })) catch e {
+    fail Concern.journal_failed("{e}")
+  }
+}
+
+fn Journal.file_for(self, order: Id) -> Path { "{@folder}/{order}.json" }
