@@ -15,12 +15,14 @@ import ./settle
 data Options {
   orders: cli.File,
   journal: cli.File,
-  jobs: Jobs = 16,  // work on this many orders at once
+  jobs: Jobs = 16,   // work on this many orders at once
+  wait: Wait = 45s,  // how long an uncertain refund is given to show up, before it's repeated
 }
 
 Options is cli.Cli { orders as "ORDERS", journal as "JOURNAL" }
 
 type Jobs = Int where it >= 1
+type Wait = Duration where it > 0s
 
 const all_settled: u8 = 0
 const person_needed: u8 = 1
@@ -46,7 +48,8 @@ fn main() -> u8 {
     return io.report(could_not_start, "makegood: {e}")
   }
 
-  entries = settle.settle_all(apis, log, orders, options.jobs)
+  entries =
+    settle.settle_all(apis, log, orders, settle.Pace { jobs: options.jobs, wait: options.wait })
   io.write_stdout(account.render(entries)) catch e {
     return io.report(account_lost, "makegood: can't print the account, so run this again: {e}")
   }

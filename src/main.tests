@@ -1,10 +1,11 @@
 // These tests run the real main against fake services, on a simulated disk, network and clock.
 import server/scenarios {
-  Behavior, CommandResult, Peers, checkpoint, peer_address, run_command, set_peer,
-  set_peer_behavior, start_command, write_file,
+  Behavior, CommandResult, PeerResponse, Peers, checkpoint, peer_address, run_command, set_peer,
+  set_peer_behavior, start_command, wait, write_file,
 }
 import ./fakes { FakeServices }
 import ./loss
+import ./records { Refund }
 import ./samples { dinner, paid_by }
 
 with scenarios
@@ -131,7 +132,7 @@ test "a card's refund that's declined or pending doesn't move to another payment
 test "a refund that's refused needs a person" {
   Peers.add("A1", short_dinner())
   with_list("A1\n", () => {
-    set_peer_behavior("payment", Behavior { path: "/orders/A1/refunds", response: :status(403) })
+    set_refunds(:status(403))
     since = checkpoint()
     run = run_command(command)
     expect run.stdout.starts_with(
@@ -147,6 +148,89 @@ test "nothing is sent for an order whose record in the journal is damaged" {
     write_file("journal/A1.json", each("", "\{\}"))
     expect run_command(command).stdout.starts_with("A1: needs a person: the journal can't be used")
     expect Peers.returned("A1") == [0, 0, 0]
+  })
+}
+
+// ## Uncertain refunds
+
+fn card_dinner() -> loss.Evidence { dinner(2, 0, [paid_by(:card, 13_500)]) }
+
+fn set_refunds(response: PeerResponse) {
+  set_peer_behavior("payment", Behavior { path: "/orders/A1/refunds", response })
+}
+
+test "a refund whose reply is lost, or that's made late, is found and not repeated" {
+  Peers.add("A1", card_dinner())
+  with_list("A1\n", () => {
+    set_refunds(each(:slow(20s), :late(29s)))
+    since = checkpoint()
+    expect run_command(command).exit_code == 0
+    expect since.outgoing_calls("POST").size == 1 and Peers.returned("A1") == [4000]
+  })
+}
+
+test "a refund that keeps failing is tried three times with one key, and a later run finishes it" {
+  Peers.add("A1", card_dinner())
+  with_list("A1\n", () => {
+    set_refunds(:status(503))
+    since = checkpoint()
+    run = run_command(command)
+    expect run.exit_code == 1
+      and run.stdout.contains("  unconfirmed 40.00 EGP to the card (card-1)")
+    keys = since.outgoing_calls("POST").map(call => call.header("idempotency-key"))
+    expect keys.size == 3 and keys.all(key => key == "makegood:A1:card-1")
+
+    set_refunds(:ok)
+    expect run_command(command).exit_code == 0 and Peers.returned("A1") == [4000]
+  })
+}
+
+test "a restart waits for a refund that the killed run had sent" {
+  Peers.add("A1", card_dinner())
+  with_list("A1\n", () => {
+    set_refunds(:late(29s))
+    since = checkpoint()
+    first = start_command(command)
+    wait(1s)
+    first.signal(:kill)
+    _ = first.wait_for_exit(1s)
+    expect Peers.returned("A1") == [0]
+
+    expect run_command(command).exit_code == 0
+    expect since.outgoing_calls("POST").size == 1 and Peers.returned("A1") == [4000]
+  })
+}
+
+test "an uncertain refund isn't repeated once the sources disagree, or someone else has paid" {
+  Peers.add("A1", card_dinner())
+  with_list("A1\n", () => {
+    set_refunds(:status(500))
+    since = checkpoint()
+    process = start_command(command)
+    wait(10s)
+
+    var changed = card_dinner()
+    is_paid_by_hand = each(true, false)
+    if is_paid_by_hand {
+      changed.statement.payments[0].refunds.push(Refund { key: none, amount: 4000, status: :done })
+    } else {
+      changed.trip.delivered["feteer"] = 1
+    }
+
+    Peers.add("A1", changed)
+    expect process.wait_for_exit(10m) == if is_paid_by_hand { 0 } else { 1 }
+    expect since.outgoing_calls("POST").size == 1
+  })
+}
+
+test "a service that comes back during the run is asked again" {
+  Peers.add("A1", card_dinner())
+  with_list("A1\n", () => {
+    set_peer("courier", :down)
+    process = start_command(command)
+    wait(1m)
+    set_peer("courier", :ok)
+    expect process.wait_for_exit(10m) == 0 and Peers.returned("A1") == [4000]
   })
 }
 

@@ -8,17 +8,55 @@ import ./records { Id, Payment }
 import ./refunds { Share }
 import ./services { Services }
 
-pub fn settle_all(apis: Services, log: Journal, orders: [Id], jobs: Int) -> List<Entry> {
-  tasks.map(orders, max_tasks: jobs, order => settle(apis, log, order))
+const rounds_that_repeat = 2
+
+// `wait` is longer than the payment service can take to act on a request and list the result.
+pub data Pace { jobs: Int, wait: Duration }
+
+// Works in rounds. The first visits every order, and each later one waits and then visits those
+// that are still in doubt. By then any earlier request, even one from a run that was killed, has
+// either shown up in the payment service's records or never will. The last round repeats nothing,
+// and finds out what became of the last attempts.
+pub fn settle_all(apis: Services, log: Journal, orders: [Id], pace: Pace) -> List<Entry> {
+  var entries = tasks.map(orders, max_tasks: pace.jobs, order => visit(apis, log, order, false))
+
+  for round in 0..=rounds_that_repeat {
+    in_doubt = entries.count(entry => is_in_doubt(entry.outcome))
+    if in_doubt == 0 { break }
+
+    Log.line("makegood: waiting {pace.wait} to check {in_doubt} of the orders again")
+    if tasks.sleep(pace.wait) is not :woke { break }
+
+    may_repeat = round < rounds_that_repeat
+    entries = tasks.map(entries, max_tasks: pace.jobs, entry => {
+      if is_in_doubt(entry.outcome) { visit(apis, log, entry.order, may_repeat) } else { entry }
+    })
+  }
+
+  entries
 }
 
-fn settle(apis: Services, log: Journal, order: Id) -> Entry {
+fn is_in_doubt(outcome: Outcome) -> Bool {
+  outcome is :needs_person(:no_answer(_, _) | :refund_unconfirmed | :refund_pending)
+}
+
+fn visit(apis: Services, log: Journal, order: Id, may_repeat: Bool) -> Entry {
   var findings = Findings {}
-  outcome = make_good(apis, log, order, edit findings) catch reason { Outcome.needs_person(reason) }
+  outcome = make_good(apis, log, order, may_repeat, edit findings) catch reason {
+    Outcome.needs_person(reason)
+  }
+
   Entry { order, outcome, findings }
 }
 
-fn make_good(apis: Services, log: Journal, order: Id, edit findings: Findings) -> Outcome {
+// Decides from what the services say now, and sends each missing refund once.
+fn make_good(
+  apis: Services,
+  log: Journal,
+  order: Id,
+  may_repeat: Bool,
+  edit findings: Findings,
+) -> Outcome {
   earlier = log.load(order)
   findings.plan = earlier
   evidence = apis.gather(order)
@@ -30,8 +68,9 @@ fn make_good(apis: Services, log: Journal, order: Id, edit findings: Findings) -
     else return if lost.amount == 0 { :fine } else { :repaid }
 
   // An earlier attempt that isn't listed yet may still be on its way.
-  if earlier is not none { fail Concern.refund_unconfirmed }
+  if earlier is not none and not may_repeat { fail Concern.refund_unconfirmed }
 
+  // This saves even a plan that was just loaded, since an earlier save may not have been synced.
   log.save(order, plan)
   findings.plan = plan
   send_shares(apis, order, unsent, edit findings.payments)
@@ -48,7 +87,10 @@ fn send_shares(apis: Services, order: Id, shares: [Share], edit payments: [Payme
   var failure: Concern? = none
   for share in shares {
     refund = apis.refund(order, share) catch reason {
-      failure = reason
+      Log.line("makegood: refunding {share.payment} for {order}: {reason.describe()}")
+
+      // A refund that may have gone through has to be checked, whatever became of the others.
+      if failure is not some(:no_answer(_, _)) { failure = reason }
       continue
     }
 
