@@ -19,6 +19,7 @@ pub type Concern =
   | refund_declined(payment: Text)
   | refund_pending
   | refund_unconfirmed
+  | refund_vanished
   | journal_failed(why: Text)
 
 // What each source says about one item.
@@ -42,6 +43,7 @@ pub fn Concern.describe(self) -> Text {
     :refund_declined(payment) => "the refund to {payment} was declined"
     :refund_pending => "a refund is still pending"
     :refund_unconfirmed => "a refund was attempted, but the payment service hasn't confirmed it"
+    :refund_vanished => "the payment service no longer lists a refund that it had accepted"
     :journal_failed(why) => "the journal can't be used: {why}"
   }
 }

@@ -4,12 +4,13 @@ import io
 import json { Json }
 import ./concern { Concern }
 import ./records { Id }
-import ./refunds { Plan }
+import ./refunds { Plan, Share }
 
 // No other run can open the journal while this value lasts.
 pub type Journal { folder: Path, lock: io.Lock }
 
-data Record { plan: Plan }
+// `outstanding` has the plan's shares that the payment service isn't known to have accepted.
+pub data Record { plan: Plan, outstanding: List<Share> }
 Record is Json { is_saved = true }
 
 // Fails with `busy` if another run has it open.
@@ -18,26 +19,22 @@ pub fn open(folder: Path) -> Journal {
   Journal { folder, lock: io.lock("{folder}/", 0s) }
 }
 
-pub fn Journal.load(self, order: Id) -> Plan? {
+pub fn Journal.load(self, order: Id) -> Record? {
   saved = io.read(@file_for(order)) catch e {
     if e.reason is :missing { return none }
     fail Concern.journal_failed("{e}")
   }
 
-  record = json.decode_saved<Record>(saved) catch e {
+  json.decode_saved<Record>(saved) catch e {
     fail Concern.journal_failed("{order}.json is damaged: {e}")
   }
-
-  record.plan
 }
 
-// Once this returns, the plan survives a power cut.
-pub fn Journal.save(self, order: Id, plan: Plan) {
+// Once this returns, the record survives a power cut.
+pub fn Journal.save(self, order: Id, record: Record) {
   claim if succeeds { io.save returned _ }
 
-  io.save(@file_for(order), json.encode(Record { plan })) catch e {
-    fail Concern.journal_failed("{e}")
-  }
+  io.save(@file_for(order), json.encode(record)) catch e { fail Concern.journal_failed("{e}") }
 }
 
 fn Journal.file_for(self, order: Id) -> Path { "{@folder}/{order}.json" }

@@ -223,6 +223,19 @@ test "an uncertain refund isn't repeated once the sources disagree, or someone e
   })
 }
 
+test "a refund that was accepted isn't repeated, even if the service forgets it" {
+  Peers.add("A1", card_dinner())
+  with_list("A1\n", () => {
+    expect run_command(command).exit_code == 0
+
+    Peers.add("A1", card_dinner())
+    since = checkpoint()
+    expect run_command(command).stdout
+      .starts_with("A1: needs a person: the payment service no longer")
+    expect since.outgoing_calls("POST").is_empty()
+  })
+}
+
 test "a service that comes back during the run is asked again" {
   Peers.add("A1", card_dinner())
   with_list("A1\n", () => {

@@ -2,7 +2,7 @@
 import tasks
 import ./account { Entry, Findings, Outcome }
 import ./concern { Concern }
-import ./journal { Journal }
+import ./journal { Journal, Record }
 import ./loss
 import ./records { Id, Payment }
 import ./refunds { Share }
@@ -37,7 +37,8 @@ pub fn settle_all(apis: Services, log: Journal, orders: [Id], pace: Pace) -> Lis
 }
 
 fn is_in_doubt(outcome: Outcome) -> Bool {
-  outcome is :needs_person(:no_answer(_, _) | :refund_unconfirmed | :refund_pending)
+  outcome
+    is :needs_person(:no_answer(_, _) | :refund_unconfirmed | :refund_pending | :refund_vanished)
 }
 
 fn visit(apis: Services, log: Journal, order: Id, may_repeat: Bool) -> Entry {
@@ -58,22 +59,35 @@ fn make_good(
   edit findings: Findings,
 ) -> Outcome {
   earlier = log.load(order)
-  findings.plan = earlier
+  findings.plan = earlier?.plan
   evidence = apis.gather(order)
   findings.payments = evidence.statement.payments
   lost = loss.assess(evidence)
   findings.loss = lost
 
-  :send(plan, unsent) = refunds.next_step(lost.amount, evidence.statement.payments, earlier)
+  :send(plan, unsent) = refunds.next_step(lost.amount, evidence.statement.payments, earlier?.plan)
     else return if lost.amount == 0 { :fine } else { :repaid }
 
-  // An earlier attempt that isn't listed yet may still be on its way.
-  if earlier is not none and not may_repeat { fail Concern.refund_unconfirmed }
+  if earlier is some(record) {
+    // A service that's recovering from an outage may be behind, or may have lost its latest
+    // records.
+    if not unsent.all(share => record.outstanding.has(share)) { fail Concern.refund_vanished }
+
+    // An earlier attempt that isn't listed yet may still be on its way.
+    if not may_repeat { fail Concern.refund_unconfirmed }
+  }
 
   // This saves even a plan that was just loaded, since an earlier save may not have been synced.
-  log.save(order, plan)
+  log.save(order, Record { plan, outstanding: unsent })
   findings.plan = plan
-  send_shares(apis, order, unsent, edit findings.payments)
+  failure = send_shares(apis, order, unsent, edit findings.payments)
+
+  // If this save fails, the record still has more in doubt than is, which is safe.
+  log.save(order, Record { plan, outstanding: plan.unlisted(findings.payments) }) catch reason {
+    Log.line("makegood: after refunding {order}: {reason.describe()}")
+  }
+
+  if failure is some(reason) { fail reason }
 
   match refunds.next_step(lost.amount, findings.payments, plan) {
     :settled => :repaid
@@ -82,8 +96,8 @@ fn make_good(
 }
 
 // Adds each refund that the service answers with to its payment. One that fails doesn't hold up the
-// rest.
-fn send_shares(apis: Services, order: Id, shares: [Share], edit payments: [Payment]) {
+// rest, and the failure is returned.
+fn send_shares(apis: Services, order: Id, shares: [Share], edit payments: [Payment]) -> Concern? {
   var failure: Concern? = none
   for share in shares {
     refund = apis.refund(order, share) catch reason {
@@ -99,5 +113,5 @@ fn send_shares(apis: Services, order: Id, shares: [Share], edit payments: [Payme
     }
   }
 
-  if failure is some(reason) { fail reason }
+  failure
 }
