@@ -11,6 +11,7 @@ pub type Concern =
   | disagreement(ItemHistory)
   | cash_without_delivery
   | item_billed_twice(item: Text)
+  | empty_bill
   | bill_too_large
   | discount_too_large(code: Text)
   | overpaid(paid: Int, billed: Int)
@@ -35,6 +36,7 @@ pub fn Concern.describe(self) -> Text {
     :disagreement(history) => "the sources disagree about {history.item}: {history.counts()}"
     :cash_without_delivery => "cash was collected at the door, but the courier delivered nothing"
     :item_billed_twice(item) => "the bill has more than one line for {item}"
+    :empty_bill => "the bill has no items"
     :bill_too_large => "the bill is too large to be real"
     :discount_too_large(code) => "the discount {code} is worth more than the items that it covers"
     :overpaid(paid, billed) => "{in_pounds(paid)} was paid for a bill of {in_pounds(billed)}"

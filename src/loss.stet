@@ -22,6 +22,13 @@ pub fn assess(evidence: Evidence) -> Loss {
 
   claim if succeeds { result.amount <= paid_in_all }
 
+  // A customer who got everything has lost nothing.
+  claim if succeeds and every line in statement.lines {
+    (evidence.trip.delivered.get(line.item) else 0) == line.quantity
+  } {
+    result.amount == 0
+  }
+
   // A customer who got nothing pays nothing.
   claim if succeeds
       and every line in statement.lines { (evidence.trip.delivered.get(line.item) else 0) == 0 } {
@@ -30,6 +37,8 @@ pub fn assess(evidence: Evidence) -> Loss {
 
   Evidence { ticket, trip, statement: bill } = evidence
   tallies = delivery.reconcile(bill.lines, ticket, trip)
+  if tallies.all(tally => tally.arrived + tally.missing == 0) { fail Concern.empty_bill }
+
   has_any_arrived = tallies.any(tally => tally.arrived > 0)
   has_paid_cash = bill.payments.any(payment => payment.method is :cash and payment.amount > 0)
   if has_paid_cash and not has_any_arrived { fail Concern.cash_without_delivery }

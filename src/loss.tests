@@ -29,6 +29,13 @@ test "a payment above the bill needs a person" {
   expect assess(dinner(2, 1, [paid_by(:card, 13_501)])) fails Concern.overpaid(13_501, 13_500)
 }
 
+test "a bill with no items needs a person" {
+  var evidence = dinner(0, 0, [paid_by(:card, 1500)])
+  evidence.statement.lines.clear()
+  evidence.statement.discounts.clear()
+  expect assess(evidence) fails Concern.empty_bill
+}
+
 data Dish { price: u16, arrived: u8, missing: u8 }
 
 // This compares the customer's position with the price that they were promised at checkout.
@@ -60,6 +67,11 @@ test "nobody ends up paying more for what arrived than its discounted price" (
 
   evidence.statement.delivery_fee = 0
   evidence.statement.payments = [paid_by(:card, paid)]
+
+  if evidence.statement.lines.all(line => line.quantity == 0) {
+    expect assess(evidence) fails Concern.empty_bill
+    return
+  }
 
   // Rounding can give the customer up to a piaster for each discount, but never costs them one.
   kept = paid - assess(evidence).amount
