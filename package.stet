@@ -5,3 +5,4 @@ limits src/main.stet
   may read $1
   may edit $2
   may connect to $COURIER_URL with COURIER_TOKEN, $PAYMENT_URL with PAYMENT_TOKEN, $RESTAURANT_URL with RESTAURANT_TOKEN
+  only src/services may use network

@@ -52,6 +52,8 @@ pub fn next_step(loss: Piasters, payments: Payments, earlier: Plan?) -> Step {
 
   claim if succeeds and result is :settled { payments.sum(payment => completed(payment)) >= loss }
 
+  claim if succeeds and loss == 0 { result is :settled }
+
   // **Never more than was paid,** counting refunds that anyone else has made.
   claim if succeeds and result is :send(_, unsent) {
     (every share in unsent { is_safe(share, payments) }) and every i in 0..unsent.size {

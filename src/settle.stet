@@ -2,6 +2,7 @@
 import tasks
 import ./account { Entry, Findings, Outcome }
 import ./concern { Concern }
+import ./delivery
 import ./journal { Journal, Record }
 import ./loss
 import ./records { Id, Payment }
@@ -18,9 +19,14 @@ pub data Pace { jobs: Int, wait: Duration }
 // either shown up in the payment service's records or never will. The last round repeats nothing,
 // and finds out what became of the last attempts.
 pub fn settle_all(apis: Services, log: Journal, orders: [Id], pace: Pace) -> List<Entry> {
+  claim result.size == orders.size and every at, entry in result { entry.order == orders[at] }
+
   var entries = tasks.map(orders, max_tasks: pace.jobs, order => visit(apis, log, order, false))
 
-  for round in 0..=rounds_that_repeat {
+  for round in 0..rounds_that_repeat + 1 {
+    invariant entries.size == orders.size
+      and every at, entry in entries { entry.order == orders[at] }
+
     in_doubt = entries.count(entry => is_in_doubt(entry.outcome))
     if in_doubt == 0 { break }
 
@@ -42,6 +48,8 @@ fn is_in_doubt(outcome: Outcome) -> Bool {
 }
 
 fn visit(apis: Services, log: Journal, order: Id, may_repeat: Bool) -> Entry {
+  claim result.order == order
+
   var findings = Findings {}
   outcome = make_good(apis, log, order, may_repeat, edit findings) catch reason {
     Outcome.needs_person(reason)
@@ -58,6 +66,29 @@ fn make_good(
   may_repeat: Bool,
   edit findings: Findings,
 ) -> Outcome {
+  // Money only moves if the sources have just agreed, and the payment has room for it.
+  claim before Services.refund(_, refunded, share) {
+    refunded == order
+      and any Services.gather(_, asked) returned evidence {
+        asked == order
+          and delivery.sources_agree(evidence.statement.lines, evidence.ticket, evidence.trip)
+          and refunds.is_safe(share, evidence.statement.payments)
+      }
+  }
+
+  // The journal hears of a refund first, and a repeat needs a round that allows it.
+  claim before Services.refund(_, _, _) {
+    Journal.save(order: order) returned _
+      and (may_repeat or Journal.load(order: order) returned none)
+  }
+
+  // An order is only closed if the refunds that are done cover the loss.
+  claim if succeeds {
+    findings.loss is some(lost)
+      and findings.payments.sum(payment => refunds.completed(payment)) >= lost.amount
+      and (result is :fine) == (lost.amount == 0)
+  }
+
   earlier = log.load(order)
   findings.plan = earlier?.plan
   evidence = apis.gather(order)
