@@ -103,9 +103,5 @@ fn take_off(edit portions: [Portion], shares: [Piasters]) {
   proved require shares.size == portions.size
   claim total(portions) == total(old portions) - shares.sum()
 
-  for at, share in shares {
-    invariant total(portions) == total(old portions) - shares[..at].sum()
-
-    portions[at].cost -= share
-  }
+  for at, share in shares { portions[at].cost -= share }
 }
