@@ -3,7 +3,12 @@
 ## Open questions
 SPEC.md is a brief, so these were decided here. The owner should confirm them.
 
-- **What do the three services look like?** SPEC.md gives no API, so this program defines one.
+- **What do the three services look like?** SPEC.md gives no API, so this program defines one, in
+  README.md. It hasn't met the real services.
+- **How late can a refund happen?** The program assumes that a request is listed within `--wait`, or
+  never takes effect. If the service is slower, or two runs at once have different journals, only
+  its honoring the idempotency key stops a second payment. Nothing here can stop a person from
+  refunding by hand between the program's reading of an order and its request.
 - **When do sources disagree?** When the restaurant's count of what it handed over isn't the
   courier's count of what was picked up, or when a count is impossible. Food that both say was
   picked up, and that the courier says was never delivered, is refunded without a person.
@@ -11,6 +16,8 @@ SPEC.md is a brief, so these were decided here. The owner should confirm them.
   conditions, such as a minimum spend, are never tested again. What arrived keeps its share. A
   missing item is refunded at what it cost after its share, and not at its menu price.
 - **What is cash credit?** Cash that was paid at the door comes back as credit in the app.
+- **Does an earlier refund count?** Any refund on the order counts toward the loss, even if it was
+  meant as goodwill.
 
 ## Rules that must always hold
 1. No customer gets back more than they paid, in whole piasters, by any one way of paying.
@@ -21,3 +28,24 @@ SPEC.md is a brief, so these were decided here. The owner should confirm them.
 5. An order is called repaid only when all that the customer lost has gone back, and fine only when
    they lost nothing.
 6. Every order on the list is in the final account, once.
+
+## Other rules
+- The loss is what was paid, less the discounted cost of what arrived. A customer who paid less than
+  that is fine, and is never charged.
+- The delivery fee comes back only if nothing arrived.
+- A discount is shared in proportion to cost, and its odd piaster favors the customer.
+- A refund is split in proportion to what's left of each payment. A declined share isn't tried again
+  or moved to another payment. The other shares still go, and the order needs a person.
+- An order needs a person if a service has no record of it, refuses the request or can't be reached,
+  or if the restaurant or the courier hasn't closed it.
+- So does one where cash was collected but nothing was delivered, more was paid than billed, or a
+  payment has already had more back than it paid.
+- So does a bill with no items, an item on two lines, or a discount worth more than it covers.
+- If the loss or its split changes after refunds have begun, nothing more is sent, and the order
+  needs a person. The same goes for an accepted refund that the service stops listing, and for an
+  order whose file in the journal is damaged.
+- A run checks an order that's in doubt up to three more times, `--wait` apart, and tries a refund
+  at most three times. An order whose refund is still pending then needs a person, and a later run
+  calls it repaid once the refunds that are done cover the loss, whoever made them.
+- An order that's listed twice counts once. A line that isn't an id stops the run before any call.
+- A second run is refused while another has the journal.
