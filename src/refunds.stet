@@ -15,9 +15,22 @@ pub type Step = settled | send(plan: Plan, unsent: List<Share>)
 const key_prefix = "makegood:"
 
 // Every attempt at a share has the same key, in every run. An id can't contain a colon.
-pub fn key_for(order: Id, payment: Id) -> Text { "{key_prefix}{order}:{payment}" }
+pub fn key_for(order: Id, payment: Id) -> Text {
+  claim result == "makegood:{order}:{payment}" and result.starts_with("makegood:")
 
-fn is_ours(refund: Refund) -> Bool { refund.key is some(key) and key.starts_with(key_prefix) }
+  "{key_prefix}{order}:{payment}"
+}
+
+fn is_ours(refund: Refund) -> Bool {
+  claim result == has_our_key(refund)
+
+  refund.key is some(key) and key.starts_with(key_prefix)
+}
+
+// The prefix is spelled out again, since the refunds of earlier runs keep the keys that they had.
+pub spec fn has_our_key(refund: Refund) -> Bool {
+  refund.key is some(key) and key.starts_with("makegood:")
+}
 
 // What has gone back to a payment, or is on its way.
 pub spec fn committed(payment: Payment) -> Int {
@@ -25,7 +38,7 @@ pub spec fn committed(payment: Payment) -> Int {
 }
 
 spec fn from_others(payment: Payment) -> Int {
-  payment.refunds.sum(refund => if is_ours(refund) or refund.status is :declined {
+  payment.refunds.sum(refund => if has_our_key(refund) or refund.status is :declined {
     0
   } else {
     refund.amount
@@ -41,7 +54,7 @@ pub spec fn is_safe(share: Share, payments: [Payment]) -> Bool {
   any payment in payments {
     payment.id == share.payment
       and committed(payment) + share.amount <= payment.amount
-      and not payment.refunds.any(refund => is_ours(refund))
+      and not payment.refunds.any(refund => has_our_key(refund))
   }
 }
 

@@ -42,6 +42,19 @@ test "what someone else has refunded counts, unless it was declined" {
   expect next_step(4000, card_and_voucher([by_hand(5000, :done)]), none) == :settled
 }
 
+test "a refund with someone else's key isn't taken for this program's" {
+  key = each("support-desk:77", "", "makegood", "MAKEGOOD:A1:card-1", "redo:makegood:A1:card-1")
+  payments = card_and_voucher([Refund { key, amount: 3000, status: :done }])
+  shares = [share(:card, 666), share(:voucher, 334)]
+  expect next_step(4000, payments, none) == :send(Plan { loss: 4000, shares }, shares)
+  expect first_plan().unlisted(payments) == first_plan().shares
+}
+
+test "a payment can have refunds from this program and from someone else" {
+  payments = card_and_voucher([by_hand(6000, :done), ours(500, :done)])
+  expect next_step(7000, payments, none) is :send(_, unsent) and unsent == [share(:voucher, 500)]
+}
+
 test "an order isn't settled while a refund is pending or declined" {
   expect next_step(
     4000,
