@@ -7,6 +7,11 @@ import ./records { Refund, RefundStatus, Statement }
 pub shared type FakeServices {
   pub orders: Map<Text, Evidence> = Map(),
   pub card_refund_status: RefundStatus = :done,
+  // Replaces the body of the reply to a refund. The refund is still made as it was asked for.
+  pub refund_reply: Text? = none,
+  // By a payment's id, the status that the next request to refund it gets. That one pays nothing.
+  pub next_errors: Map<Text, Int> = Map(),
+  pub cache: Map<Text, Text> = Map(),
 }
 
 pub FakeServices is Peers {
@@ -14,29 +19,36 @@ pub FakeServices is Peers {
     expect request.header("authorization") == "Bearer placeholder-{request.peer}"
 
     [method, collection, id, ..] = request.route else return FakeResponse { status: 404 }
-    edit order = @orders.get(id) else return FakeResponse { status: 404 }
+    order = @orders.get(id) else return FakeResponse { status: 404 }
     match "{request.peer} {method} {collection}" {
-      "restaurant GET tickets" => FakeResponse { body: json.encode(order.ticket) }
-      "courier GET trips" => FakeResponse { body: json.encode(order.trip) }
-      "payment GET orders" => FakeResponse { body: json.encode(order.statement) }
-      "payment POST orders" => refund(edit order.statement, request, @card_refund_status)
+      "restaurant GET tickets" => @through_cache(request, json.encode(order.ticket))
+      "courier GET trips" => @through_cache(request, json.encode(order.trip))
+      "payment GET orders" => @through_cache(request, json.encode(order.statement))
+      "payment POST orders" => @refund(id, request)
       else => FakeResponse { status: 404 }
     }
   }
 }
 
+// A cache in front of the services repeats its last answer, unless it's told not to.
+fn FakeServices.through_cache(edit self, request: PeerRequest, fresh: Str) -> FakeResponse {
+  address = request.route.join("/")
+  if request.header("cache-control") == "no-cache" { @cache[address] = fresh }
+  FakeResponse { body: @cache.get_or_insert(address, fresh) }
+}
+
 // This pays whatever it's asked to, and ignores keys, so only the program can keep the rules.
-fn refund(
-  edit statement: Statement,
-  request: PeerRequest,
-  card_status: RefundStatus,
-) -> FakeResponse {
-  edit payment = statement.payments.first_where(paid => paid.id == request.text_at("payment"))
+fn FakeServices.refund(edit self, id: Str, request: PeerRequest) -> FakeResponse {
+  payment_id = request.text_at("payment")
+  if @next_errors.swap_remove(payment_id) is some(status) { return FakeResponse { status } }
+
+  edit order = @orders.get(id) else return FakeResponse { status: 404 }
+  edit payment = order.statement.payments.first_where(paid => paid.id == payment_id)
     else return FakeResponse { status: 422 }
   made = Refund {
     key: request.header("idempotency-key"),
     amount: request.int_at("amount"),
-    status: if payment.method is :card { card_status } else { :done },
+    status: if payment.method is :card { @card_refund_status } else { :done },
   }
 
   // Nothing is refunded twice, and nobody gets back more than they paid.
@@ -45,7 +57,7 @@ fn refund(
   expect payment.refunds.filter(each => each.status is not :declined).sum(each => each.amount)
     <= payment.amount
 
-  FakeResponse { status: 201, body: json.encode(made) }
+  FakeResponse { status: 201, body: @refund_reply else json.encode(made) }
 }
 
 // Returns how much has gone back to each of an order's payments.

@@ -1,8 +1,8 @@
 // These tests run the real main against fake services, on a simulated disk, network and clock.
 import tasks
 import server/scenarios {
-  Behavior, CommandResult, PeerResponse, Peers, checkpoint, peer_address, run_command, set_peer,
-  set_peer_behavior, start_command, wait, write_file,
+  Behavior, Checkpoint, CommandResult, PeerResponse, Peers, checkpoint, peer_address, run_command,
+  set_peer, set_peer_behavior, start_command, wait, write_file,
 }
 import ./fakes { FakeServices }
 import ./loss
@@ -160,6 +160,14 @@ fn set_refunds(response: PeerResponse) {
   set_peer_behavior("payment", Behavior { path: "/orders/A1/refunds", response })
 }
 
+// Returns the methods of the calls to the payment service, in order.
+fn payment_calls(since: Checkpoint) -> Text {
+  calls = since.outgoing_calls("").filter(call => call.peer == "payment")
+  calls.map(call => copy call.text.cut(' ').0).join(" ")
+}
+
+const vanished = "A1: needs a person: the payment service no longer lists a refund"
+
 test "a refund whose reply is lost, or that's made late, is found and not repeated" {
   Peers.add("A1", card_dinner())
   with_list("A1\n", () => {
@@ -167,6 +175,74 @@ test "a refund whose reply is lost, or that's made late, is found and not repeat
     since = checkpoint()
     expect run_command(command).exit_code == 0
     expect since.outgoing_calls("POST").size == 1 and Peers.returned("A1") == [4000]
+  })
+}
+
+test "a reply counts for the refund that was asked for, whatever key it gives" {
+  Peers.add("A1", card_dinner())
+  Peers.refund_reply = each(
+    `{"amount": 4000, "status": "done"}`,
+    `{"key": null, "amount": 4000, "status": "done"}`,
+    `{"key": "rf_81", "amount": 4000, "status": "done"}`,
+  )
+  with_list("A1\n", () => {
+    expect run_command(command).exit_code == 0 and Peers.returned("A1") == [4000]
+
+    // The journal knows that it was accepted, so it isn't sent again when the service forgets it.
+    Peers.add("A1", card_dinner())
+    expect run_command(command).stdout.starts_with(vanished) and Peers.returned("A1") == [0]
+  })
+}
+
+test "a reply that can't be read leaves the refund to be checked" {
+  Peers.add("A1", card_dinner())
+  Peers.refund_reply = each("", `{"amount": 4000}`, `{"amount": 4000, "status": "queued"}`)
+  with_list("A1\n", () => {
+    run = run_command(command)
+    expect run.exit_code == 0 and run.stderr.contains("waiting 45s to check 1 of the orders")
+    expect Peers.returned("A1") == [4000]
+  })
+}
+
+test "a reply for less than was asked doesn't close the order" {
+  Peers.add("A1", card_dinner())
+  Peers.refund_reply = `{"amount": 3999, "status": "done"}`
+  with_list("A1\n", () => {
+    expect run_command(command).stdout.starts_with("A1: needs a person: the records have changed")
+  })
+}
+
+test "a timeout, a conflict, a rate limit or a server's error is checked, and then repeated" {
+  Peers.add("A1", card_dinner())
+  Peers.next_errors["card-1"] = each(408, 409, 429, 500, 502, 503, 504, 599)
+  with_list("A1\n", () => {
+    since = checkpoint()
+    expect run_command(command).exit_code == 0 and Peers.returned("A1") == [4000]
+    expect payment_calls(since) == "GET POST GET POST"
+  })
+}
+
+test "any other error is a refusal, and isn't repeated" {
+  Peers.add("A1", card_dinner())
+  status = each(302, 400, 404, 407, 410, 422, 428, 499)
+  Peers.next_errors["card-1"] = status
+  with_list("A1\n", () => {
+    since = checkpoint()
+    expect run_command(command).stdout
+      .starts_with("A1: needs a person: the payment service refused a request, with {status}\n")
+    expect payment_calls(since) == "GET POST"
+  })
+}
+
+test "one share's refusal doesn't hide another's uncertain attempt, whichever comes first" {
+  Peers.add("A1", short_dinner())
+  (uncertain, refused) = each(("card-1", "voucher-1"), ("voucher-1", "card-1"))
+  Peers.next_errors[uncertain] = 504
+  Peers.next_errors[refused] = 403
+  with_list("A1\n", () => {
+    since = checkpoint()
+    expect run_command(command).exit_code == 0 and Peers.returned("A1") == [2400, 1200, 400]
+    expect payment_calls(since) == "GET POST POST POST GET POST POST"
   })
 }
 
@@ -231,8 +307,7 @@ test "a refund that was accepted isn't repeated, even if the service forgets it"
 
     Peers.add("A1", card_dinner())
     since = checkpoint()
-    expect run_command(command).stdout
-      .starts_with("A1: needs a person: the payment service no longer")
+    expect run_command(command).stdout.starts_with(vanished)
     expect since.outgoing_calls("POST").is_empty()
   })
 }
