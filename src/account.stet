@@ -38,7 +38,7 @@ fn Entry.lines(self) -> List<Text> {
 
   // Whoever takes the order over has to know that these may have gone through.
   if @outcome is :needs_person(_) and @findings.plan is some(plan) {
-    for share in plan.unlisted(@findings.payments) {
+    for share in refunds.unlisted(plan.shares, @findings.payments) {
       lines.push(refund_line("unconfirmed", share.amount, share.method, share.payment))
     }
   }

@@ -312,6 +312,23 @@ test "a refund that was accepted isn't repeated, even if the service forgets it"
   })
 }
 
+test "a refund that a check has found isn't repeated, even if the service then forgets it" {
+  Peers.add("A1", card_dinner())
+  Peers.card_refund_status = each(:done, :pending)
+  with_list("A1\n", () => {
+    set_refunds(:late(5s))
+    since = checkpoint()
+    first = start_command(command)
+    wait(1m)  // The check at 45s finds the refund. If it's pending, there's another at 90s.
+
+    set_peer("payment", :ok)
+    Peers.add("A1", card_dinner())
+    _ = first.wait_for_exit(10m)
+    account = run_command(command).stdout
+    expect since.outgoing_calls("POST").size == 1 and account.starts_with(vanished)
+  })
+}
+
 test "a service that comes back during the run is asked again" {
   Peers.add("A1", card_dinner())
   with_list("A1\n", () => {

@@ -145,8 +145,8 @@ fn what_holds_up(payments: [Payment]) -> Concern {
 }
 
 // Returns the shares that these payments show no sign of.
-pub fn Plan.unlisted(self, payments: [Payment]) -> List<Share> {
-  @shares.filter(
+pub fn unlisted(shares: [Share], payments: [Payment]) -> List<Share> {
+  shares.filter(
     share => not payments.any(payment => payment.id == share.payment and has_ours(payment))
   )
 }

@@ -47,7 +47,7 @@ test "a refund with someone else's key isn't taken for this program's" {
   payments = card_and_voucher([Refund { key, amount: 3000, status: :done }])
   shares = [share(:card, 666), share(:voucher, 334)]
   expect next_step(4000, payments, none) == :send(Plan { loss: 4000, shares }, shares)
-  expect first_plan().unlisted(payments) == first_plan().shares
+  expect unlisted(first_plan().shares, payments) == first_plan().shares
 }
 
 test "a payment can have refunds from this program and from someone else" {

@@ -93,6 +93,8 @@ fn make_good(
   findings.plan = earlier?.plan
   evidence = apis.gather(order)
   findings.payments = evidence.statement.payments
+  if earlier is some(record) { note_accepted(log, order, record, findings.payments) }
+
   lost = loss.assess(evidence)
   findings.loss = lost
 
@@ -109,20 +111,28 @@ fn make_good(
   }
 
   // This saves even a plan that was just loaded, since an earlier save may not have been synced.
-  log.save(order, Record { plan, outstanding: unsent })
+  begun = Record { plan, outstanding: unsent }
+  log.save(order, begun)
   findings.plan = plan
   failure = send_shares(apis, order, unsent, edit findings.payments)
-
-  // If this save fails, the record still has more in doubt than is, which is safe.
-  log.save(order, Record { plan, outstanding: plan.unlisted(findings.payments) }) catch reason {
-    Log.line("makegood: after refunding {order}: {reason.describe()}")
-  }
-
+  note_accepted(log, order, begun, findings.payments)
   if failure is some(reason) { fail reason }
 
   match refunds.next_step(lost.amount, findings.payments, plan) {
     :settled => :repaid
     :send(_, _) => panic("every share has had an answer")
+  }
+}
+
+// Takes the shares that these payments list off the outstanding ones, so that they're never sent
+// again, even if the service stops listing them.
+fn note_accepted(log: Journal, order: Id, record: Record, payments: [Payment]) {
+  outstanding = refunds.unlisted(record.outstanding, payments)
+  if outstanding == record.outstanding { return }
+
+  // If this fails, those shares stay in doubt, and are still checked before any repeat.
+  log.save(order, Record { ..record, outstanding }) catch reason {
+    Log.line("makegood: after refunding {order}: {reason.describe()}")
   }
 }
 
