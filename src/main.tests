@@ -278,6 +278,30 @@ test "a restart waits for a refund that the killed run had sent" {
   })
 }
 
+test "every repeat follows a check that was made a whole --wait after the last attempt" {
+  Peers.add("A1", card_dinner())
+  (option, pause) = each(("", 45s), ("--wait 5m", 5m))
+  with_list("A1\n", () => {
+    set_refunds(each(:status(503), :stall, :drop))
+    since = checkpoint()
+    for _ in 0..2 {
+      expect start_command("{command} {option}").wait_for_exit(1h) == 1
+    }
+
+    // The second run finds an attempt in the journal, so it waits before its first as well.
+    expect payment_calls(since) == "GET POST GET POST GET POST GET GET GET POST GET POST GET"
+    var checked_at = 0, attempted_at: Int? = none
+    for call in since.outgoing_calls("").filter(call => call.peer == "payment") {
+      if call.text.starts_with("GET") {
+        checked_at = call.at
+      } else {
+        if attempted_at is some(earlier) { expect checked_at - earlier >= pause.ms() }
+        attempted_at = call.at
+      }
+    }
+  })
+}
+
 test "an uncertain refund isn't repeated once the sources disagree, or someone else has paid" {
   Peers.add("A1", card_dinner())
   with_list("A1\n", () => {
@@ -326,6 +350,22 @@ test "a refund that a check has found isn't repeated, even if the service then f
     _ = first.wait_for_exit(10m)
     account = run_command(command).stdout
     expect since.outgoing_calls("POST").size == 1 and account.starts_with(vanished)
+  })
+}
+
+test "a refund that's pending is checked again, and the order is repaid once it's done" {
+  Peers.add("A1", card_dinner())
+  Peers.card_refund_status = :pending
+  with_list("A1\n", () => {
+    since = checkpoint()
+    process = start_command(command)
+    wait(1m)
+
+    var finished = card_dinner()
+    refund = Refund { key: "makegood:A1:card-1", amount: 4000, status: :done }
+    finished.statement.payments[0].refunds.push(refund)
+    Peers.add("A1", finished)
+    expect process.wait_for_exit(10m) == 0 and payment_calls(since) == "GET POST GET GET"
   })
 }
 
