@@ -79,6 +79,23 @@ pub fn next_step(loss: Piasters, payments: Payments, earlier: Plan?) -> Step {
     payments.sum(payment => committed(payment)) + unsent.sum(share => share.amount) <= loss
   }
 
+  // The plan is for all of the loss that others haven't refunded, and never changes once it's
+  // begun.
+  claim if succeeds and result is :send(plan, unsent) {
+    plan.loss == loss
+      and plan.shares.sum(share => share.amount) + payments.sum(payment => from_others(payment))
+        == loss
+      and (every share in unsent { plan.shares.has(share) })
+      and (earlier is none or earlier == plan)
+  }
+
+  // A loss that has had no refund yet is always taken up, and all of its plan is sent.
+  claim if loss > 0
+      and earlier is none
+      and every payment in payments { payment.refunds.is_empty() } {
+    succeeds and result is :send(plan, unsent) and unsent == plan.shares
+  }
+
   for payment in payments {
     if refunded_by_us(payment) + refunded_by_others(payment) > payment.amount {
       fail Concern.over_refunded(payment.id)
@@ -103,6 +120,10 @@ pub fn next_step(loss: Piasters, payments: Payments, earlier: Plan?) -> Step {
     invariant unsent.is_empty() or amounts.sum() > 0
     invariant payments[..at].sum(seen => committed(seen)) + unsent.sum(share => share.amount)
       <= payments[..at].sum(seen => from_others(seen)) + amounts[..at].sum()
+
+    invariant shares.sum(share => share.amount) == amounts[..at].sum()
+    invariant every share in unsent { shares.has(share) }
+    invariant if every payment in payments { payment.refunds.is_empty() } { unsent == shares }
 
     share = Share { payment: payment.id, method: payment.method, amount: amounts[at] }
     if share.amount > 0 { shares.push(share) }
@@ -151,7 +172,11 @@ pub fn unlisted(shares: [Share], payments: [Payment]) -> List<Share> {
   )
 }
 
-fn has_ours(payment: Payment) -> Bool { payment.refunds.any(refund => is_ours(refund)) }
+fn has_ours(payment: Payment) -> Bool {
+  claim result or committed(payment) == from_others(payment)
+
+  payment.refunds.any(refund => is_ours(refund))
+}
 
 // Returns what has finished going back to a payment.
 fn returned_to(payment: Payment) -> Int {
@@ -159,6 +184,8 @@ fn returned_to(payment: Payment) -> Int {
 }
 
 fn requested_by_us(payment: Payment) -> Int {
+  claim committed(payment) <= from_others(payment) + result
+
   payment.refunds.sum(refund => if is_ours(refund) { refund.amount } else { 0 })
 }
 

@@ -85,3 +85,51 @@ test "a payment that has already had more than it paid needs a person" {
     "card-1"
   )
 }
+
+// A payment, with what someone else has refunded of it and what became of this program's share.
+data Tender { refunded: u16, left: u16, fate: RefundStatus? }
+
+test "a plan is in proportion to what's left, and is picked up wherever it was cut short" (
+  tenders: List<Tender>,
+  percent_owed: u8,
+) {
+  var payments = List<Payment>(), refunded = 0, left = 0
+  for at, tender in tenders {
+    amount = Int(tender.refunded) + tender.left
+    refunds: List<Refund> = [by_hand(tender.refunded, :done), by_hand(amount, :declined)]
+    payments.push(Payment { id: "p{at}", method: Method.all[at % 3], amount, refunds })
+    refunded += tender.refunded
+    left += tender.left
+  }
+
+  owed = left * Int(percent_owed % 101) / 100
+  step = next_step(refunded + owed, payments, none)
+  expect (step is :settled) == (owed == 0)
+  :send(plan, _) = step else return
+
+  var unsent = List<Share>(), is_all_done = true
+  for at, tender in tenders {
+    planned = plan.shares.filter(share => share.payment == payments[at].id)
+    expect (planned.sum(share => share.amount) * left - owed * tender.left).abs() < left
+
+    for share in planned {
+      expect share.amount > 0 and share.method == payments[at].method
+      if tender.fate is some(status) {
+        payments[at].refunds.push(ours(share.amount, status))
+      } else {
+        unsent.push(share)
+      }
+
+      if tender.fate != some(:done) { is_all_done = false }
+    }
+  }
+
+  if is_all_done {
+    expect next_step(plan.loss, payments, plan) == :settled
+  } else if unsent.is_empty() {
+    expect next_step(plan.loss, payments, plan) fails Concern.refund_pending
+      | Concern.refund_declined(_)
+  } else {
+    expect next_step(plan.loss, payments, plan) == :send(plan, unsent)
+  }
+}
