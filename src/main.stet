@@ -24,8 +24,9 @@ Options is cli.Cli { orders as "ORDERS", journal as "JOURNAL" }
 type Jobs = Int where it >= 1
 type Wait = Duration where it > 0s
 
-// Every refund is requested by `make_good`, so its claims cover them all.
+// `make_good` requests every refund and saves every record, so its claims cover them all.
 claim never uses services.Services.refund except [settle.make_good]
+claim never uses journal.Journal.save except [settle.make_good]
 
 const all_settled: u8 = 0
 const person_needed: u8 = 1

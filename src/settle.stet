@@ -20,6 +20,9 @@ pub data Pace { jobs: Int, wait: Duration }
 // and finds out what became of the last attempts.
 pub fn settle_all(apis: Services, log: Journal, orders: [Id], pace: Pace) -> List<Entry> {
   claim result.size == orders.size and every at, entry in result { entry.order == orders[at] }
+  claim every entry in result {
+    any visit(_, _, _, _) returned visited { visited == entry }
+  }
 
   var entries = tasks.map(orders, max_tasks: pace.jobs, order => visit(apis, log, order, false))
 
@@ -49,6 +52,9 @@ fn is_in_doubt(outcome: Outcome) -> Bool {
 
 fn visit(apis: Services, log: Journal, order: Id, may_repeat: Bool) -> Entry {
   claim result.order == order
+  claim result.outcome is :needs_person(_) or any make_good(_, _, settled, _, _) returned outcome {
+    settled == order and outcome == result.outcome
+  }
 
   var findings = Findings {}
   outcome = make_good(apis, log, order, may_repeat, edit findings) catch reason {
@@ -76,17 +82,57 @@ fn make_good(
       }
   }
 
-  // The journal hears of a refund first, and a repeat needs a round that allows it.
-  claim before Services.refund(_, _, _) {
-    Journal.save(order: order) returned _
-      and (may_repeat or Journal.load(order: order) returned none)
+  // What's sent is a share of the plan that was last saved, and that plan is for the loss that the
+  // records show. With everyone's refunds so far, all that it has outstanding fits in that loss.
+  claim before Services.refund(_, _, share) {
+    last Journal.save(_, saved, record) returned _
+      and saved == order
+      and record.plan.shares.has(share)
+      and record.outstanding.has(share)
+      and any Services.gather(_, _) returned evidence {
+        loss.assess(evidence) returns lost
+          and record.plan.loss == lost.amount
+          and evidence.statement.payments.sum(payment => refunds.committed(payment))
+              + record.outstanding.sum(owed => owed.amount)
+            <= lost.amount
+      }
   }
 
-  // An order is only closed if the refunds that are done cover the loss.
+  // There's one reading of the records, and no payment gets two requests on the strength of it.
+  claim Services.gather.calls.size <= 1
+  claim before Services.refund(_, _, share) {
+    (every Services.refund(_, _, sent) returned _ { sent.payment != share.payment })
+      and every Services.refund(_, _, sent) failed _ { sent.payment != share.payment }
+  }
+
+  // A repeat needs a round that allows it, and a share that the journal still has in doubt.
+  claim before Services.refund(_, _, share) {
+    last Journal.load(_, loaded) returned earlier
+      and loaded == order
+      and if earlier is some(record) { may_repeat and record.outstanding.has(share) }
+  }
+
+  // No save changes a plan that was begun, or puts a share back among the outstanding ones.
+  claim before Journal.save(_, saved, record) {
+    saved == order
+      and last Journal.load(_, _) returned earlier
+      and if earlier is some(was) {
+        record.plan == was.plan and every share in record.outstanding { was.outstanding.has(share) }
+      }
+  }
+
+  // An order is only closed if the sources agree, and the refunds that are done cover its loss.
   claim if succeeds {
-    findings.loss is some(lost)
-      and findings.payments.sum(payment => refunds.completed(payment)) >= lost.amount
-      and (result is :fine) == (lost.amount == 0)
+    any Services.gather(_, asked) returned evidence {
+      asked == order
+        and delivery.sources_agree(evidence.statement.lines, evidence.ticket, evidence.trip)
+        and loss.assess(evidence) returns lost
+        and findings.loss == lost
+        and evidence.statement.payments.sum(payment => refunds.completed(payment)) + done_by_reply()
+          >= lost.amount
+        and findings.payments.sum(payment => refunds.completed(payment)) >= lost.amount
+        and (result is :fine) == (lost.amount == 0)
+    }
   }
 
   earlier = log.load(order)
@@ -124,6 +170,15 @@ fn make_good(
   }
 }
 
+// What the payment service's replies so far have said is done.
+spec fn done_by_reply() -> Int {
+  Services.refund.calls.sum(call => if call.result is some(refund) and refund.status is :done {
+    refund.amount
+  } else {
+    0
+  })
+}
+
 // Takes the shares that these payments list off the outstanding ones, so that they're never sent
 // again, even if the service stops listing them.
 fn note_accepted(log: Journal, order: Id, record: Record, payments: [Payment]) {
@@ -139,8 +194,14 @@ fn note_accepted(log: Journal, order: Id, record: Record, payments: [Payment]) {
 // Adds each refund that the service answers with to its payment. One that fails doesn't hold up the
 // rest, and the failure is returned.
 fn send_shares(apis: Services, order: Id, shares: [Share], edit payments: [Payment]) -> Concern? {
+  claim payments.sum(payment => refunds.completed(payment))
+    <= (old payments).sum(payment => refunds.completed(payment)) + done_by_reply()
+
   var failure: Concern? = none
   for share in shares {
+    invariant payments.sum(payment => refunds.completed(payment))
+      <= (old payments).sum(payment => refunds.completed(payment)) + done_by_reply()
+
     refund = apis.refund(order, share) catch reason {
       Log.line("makegood: refunding {share.payment} for {order}: {reason.describe()}")
 
@@ -149,8 +210,8 @@ fn send_shares(apis: Services, order: Id, shares: [Share], edit payments: [Payme
       continue
     }
 
-    for edit payment in payments {
-      if payment.id == share.payment { payment.refunds.push(refund) }
+    if payments.find_where(payment => payment.id == share.payment) is some(at) {
+      payments[at].refunds.push(refund)
     }
   }
 
