@@ -32,7 +32,11 @@ pub fn Journal.load(self, order: Id) -> Record? {
 
 // Once this returns, the record survives a power cut.
 pub fn Journal.save(self, order: Id, record: Record) {
-  claim if succeeds { io.save returned _ }
+  claim if succeeds {
+    any io.save(path, saved, is_durable) returned _ {
+      path == @file_for(order) and json.spells(saved, record) and is_durable
+    }
+  }
 
   io.save(@file_for(order), json.encode(record)) catch e { fail Concern.journal_failed("{e}") }
 }

@@ -28,6 +28,14 @@ type Wait = Duration where it > 0s
 claim never uses services.Services.refund except [settle.make_good]
 claim never uses journal.Journal.save except [settle.make_good]
 
+claim never uses network except [
+  services.from_env,
+  services.Services.gather,
+  services.Services.refund,
+]
+
+claim never uses files except [files.read, journal.open, journal.Journal.save]
+
 const all_settled: u8 = 0
 const person_needed: u8 = 1
 const could_not_start: u8 = 2

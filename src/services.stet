@@ -24,6 +24,14 @@ fn with_retries(api: web.Client) -> web.Client {
 
 // Asks all three services at once.
 pub fn Services.gather(self, order: Id) -> Evidence {
+  // It only reads, and never from a cache.
+  claim before web.Client.send(_, _, call) {
+    call.method == "GET" and call.headers.has(("cache-control", "no-cache"))
+  }
+
+  claim never uses network except [web.Client.send]
+  claim if succeeds { result.statement.order == order }
+
   (ticket, trip, statement) = tasks.all(
     () => look_up<Ticket>(:restaurant, @restaurant, "/tickets/{order}"),
     () => look_up<Trip>(:courier, @courier, "/trips/{order}"),
@@ -47,6 +55,18 @@ data RefundRequest is Json { payment: Id, amount: Piasters }
 
 // Makes one attempt. If it fails with `no_answer`, the money may have gone, or may still go.
 pub fn Services.refund(self, order: Id, share: Share) -> Refund {
+  // There's one request, for just this share and with its key, which the client may not repeat.
+  claim web.Client.send.calls.size <= 1
+  claim never uses network except [web.Client.send]
+  claim before web.Client.send(_, _, call) {
+    call.effect is :once
+      and call.headers.has(("idempotency-key", refunds.key_for(order, share.payment)))
+      and call.body is :json(body)
+      and body == json.encode(RefundRequest { payment: share.payment, amount: share.amount })
+  }
+
+  claim if succeeds { refunds.has_our_key(result) }
+
   key = refunds.key_for(order, share.payment)
   body = json.encode(RefundRequest { payment: share.payment, amount: share.amount })
 
