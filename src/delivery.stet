@@ -33,10 +33,15 @@ pub fn reconcile(lines: [Line], ticket: Ticket, trip: Trip) -> List<Tally> {
 
   claim if succeeds {
     result.size == lines.size and every i, tally in result {
-      tally.arrived == (trip.delivered.get(lines[i].item) else 0)
+      tally.item == lines[i].item
+        and tally.unit_price == lines[i].unit_price
+        and tally.arrived == (trip.delivered.get(lines[i].item) else 0)
         and tally.arrived + tally.missing == lines[i].quantity
     }
   }
+
+  // Sources that agree are never reported as disagreeing.
+  claim if sources_agree(lines, ticket, trip) { never fails Concern.disagreement(_) }
 
   if not ticket.is_closed or not trip.is_closed { fail Concern.still_open }
 
@@ -70,6 +75,10 @@ fn billed_items(lines: [Line]) -> Set<Text> {
     }
   }
 
+  claim if succeeds {
+    every line in lines { result.has(line.item) }
+  }
+
   var items = Set<Text>()
   for line in lines {
     if not items.add(line.item) { fail Concern.item_billed_twice(line.item) }
@@ -81,6 +90,10 @@ fn billed_items(lines: [Line]) -> Set<Text> {
 fn unbilled_item(counts: Counts, billed: Set<Text>) -> Text? {
   claim if result is none {
     every item, count in counts { count == 0 or billed.has(item) }
+  }
+
+  claim if result is not none {
+    any item, count in counts { count > 0 and not billed.has(item) }
   }
 
   for item, count in counts {

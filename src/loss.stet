@@ -1,6 +1,7 @@
 // Works out what a customer really lost: what they paid, less the cost of what they got.
 import ./concern { Concern }
 import ./delivery { Tally }
+import ./discount_rule
 import ./money { Piasters }
 import ./pricing
 import ./records { Statement, Ticket, Trip }
@@ -17,7 +18,9 @@ pub fn assess(evidence: Evidence) -> Loss {
   spec paid_in_all = statement.payments.sum(payment => payment.amount)
 
   claim if succeeds {
-    delivery.sources_agree(statement.lines, evidence.ticket, evidence.trip)
+    evidence.ticket.is_closed
+      and evidence.trip.is_closed
+      and delivery.sources_agree(statement.lines, evidence.ticket, evidence.trip)
   }
 
   claim if succeeds { result.amount <= paid_in_all }
@@ -33,6 +36,18 @@ pub fn assess(evidence: Evidence) -> Loss {
   claim if succeeds
       and every line in statement.lines { (evidence.trip.delivered.get(line.item) else 0) == 0 } {
     result.amount == paid_in_all
+  }
+
+  // Any other customer pays for the delivery, and for what arrived at its discounted price.
+  claim if succeeds
+      and any line in statement.lines { (evidence.trip.delivered.get(line.item) else 0) > 0 } {
+    delivery.reconcile(statement.lines, evidence.ticket, evidence.trip) returns counted
+      and result.amount == max(
+        paid_in_all
+          - statement.delivery_fee
+          - discount_rule.arrived_cost(counted, statement.discounts),
+        0,
+      )
   }
 
   Evidence { ticket, trip, statement: bill } = evidence

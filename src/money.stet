@@ -19,19 +19,31 @@ pub fn split(amount: Piasters, weights: [Piasters]) -> List<Piasters> {
     }
   }
 
+  // The odd piasters go where the running total reaches a whole one.
+  claim every i in 0..weights.size { result[i] == part_of(amount, weights, i) }
+
   if amount == 0 { return List.filled(weights.size, 0) }
 
   whole: Int = weights.sum()
   var shares = List<Piasters>(), carry = 0
   for at, weight in weights {
     invariant 0 <= carry < whole and shares.sum() * whole + carry == amount * weights[..at].sum()
+    invariant every i in 0..at { shares[i] == part_of(amount, weights, i) }
 
+    prove shares.sum() == amount * weights[..at].sum() / whole
     due = amount * weight + carry
     shares.push(due / whole)
     carry = due % whole
+    prove shares.sum() == amount * weights[..at + 1].sum() / whole
   }
 
   shares
+}
+
+// The share at `at` is the step between two running totals, each rounded down.
+pub spec fn part_of(amount: Int, weights: [Int], at: Int) -> Int {
+  if weights.sum() <= 0 or not (0 <= at < weights.size) { return 0 }
+  amount * weights[..at + 1].sum() / weights.sum() - amount * weights[..at].sum() / weights.sum()
 }
 
 // Writes 8550 piasters as "85.50 EGP".

@@ -1,6 +1,7 @@
 // Works out what the items that arrived, and those that didn't, cost after shared discounts.
 import ./concern { Concern }
 import ./delivery { Tally }
+import ./discount_rule { Costs, Priced }
 import ./money { Piasters }
 import ./records { Discount }
 
@@ -25,10 +26,16 @@ pub fn food_cost(tallies: [Tally], discounts: [Discount]) -> FoodCost {
       and result.missing <= missing_at_menu_price(tallies)
   }
 
+  // Each discount is shared by the rule in discount_rule.stet.
+  claim if succeeds {
+    result.arrived == discount_rule.arrived_cost(tallies, discounts)
+  }
+
   var arrived = List<Portion>(), missing = List<Portion>()
   for at, tally in tallies {
     invariant total(arrived) == arrived_at_menu_price(tallies[..at])
     invariant total(missing) == missing_at_menu_price(tallies[..at])
+    invariant costs_in(arrived, missing) == discount_rule.at_menu_price(tallies[..at])
 
     arrived.push(Portion { item: tally.item, cost: in_range(tally.arrived * tally.unit_price) })
     missing.push(Portion { item: tally.item, cost: in_range(tally.missing * tally.unit_price) })
@@ -43,6 +50,7 @@ pub fn food_cost(tallies: [Tally], discounts: [Discount]) -> FoodCost {
       == arrived_at_menu_price(tallies)
         + missing_at_menu_price(tallies)
         - discounts[..at].sum(earlier => earlier.amount)
+    invariant costs_in(arrived, missing) == discount_rule.costs_after(tallies, discounts[..at])
 
     share_discount(discount, edit arrived, edit missing)
   }
@@ -59,6 +67,14 @@ spec fn missing_at_menu_price(tallies: [Tally]) -> Int {
 }
 
 spec fn total(portions: [Portion]) -> Int { portions.sum(portion => portion.cost) }
+
+spec fn priced(portions: [Portion]) -> [Priced] {
+  portions.map(portion => Priced { item: portion.item, cost: portion.cost })
+}
+
+spec fn costs_in(arrived: [Portion], missing: [Portion]) -> Costs {
+  Costs { arrived: priced(arrived), missing: priced(missing) }
+}
 
 fn in_range(amount: Int) -> Piasters { Piasters.of(amount) else fail Concern.bill_too_large }
 
@@ -78,6 +94,11 @@ fn share_discount(discount: Discount, edit arrived: [Portion], edit missing: [Po
       >= discount.amount * covered_costs(discount, old arrived).sum()
   }
 
+  claim if succeeds {
+    costs_in(arrived, missing)
+      == discount_rule.discounted(costs_in(old arrived, old missing), discount)
+  }
+
   arrived_costs = covered_costs(discount, arrived)
   missing_costs = covered_costs(discount, missing)
   covered: Int = arrived_costs.sum() + missing_costs.sum()
@@ -92,6 +113,8 @@ fn share_discount(discount: Discount, edit arrived: [Portion], edit missing: [Po
 
 // Returns each portion's cost, or 0 if the discount doesn't cover it.
 fn covered_costs(discount: Discount, portions: [Portion]) -> List<Piasters> {
+  claim result == discount_rule.weights(discount, priced(portions))
+
   portions.map(portion => if covers(discount, portion.item) { portion.cost } else { 0 })
 }
 
@@ -102,6 +125,9 @@ fn covers(discount: Discount, item: Text) -> Bool {
 fn take_off(edit portions: [Portion], shares: [Piasters]) {
   proved require shares.size == portions.size
   claim total(portions) == total(old portions) - shares.sum()
+  claim every at, portion in portions {
+    portion.item == (old portions)[at].item and portion.cost == (old portions)[at].cost - shares[at]
+  }
 
   for at, share in shares { portions[at].cost -= share }
 }
