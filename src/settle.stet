@@ -100,10 +100,7 @@ fn make_good(
 
   // There's one reading of the records, and no payment gets two requests on the strength of it.
   claim Services.gather.calls.size <= 1
-  claim before Services.refund(_, _, share) {
-    (every Services.refund(_, _, sent) returned _ { sent.payment != share.payment })
-      and every Services.refund(_, _, sent) failed _ { sent.payment != share.payment }
-  }
+  claim before Services.refund(_, _, share) { is_untried(share.payment) }
 
   // A repeat needs a round that allows it, and a share that the journal still has in doubt.
   claim before Services.refund(_, _, share) {
@@ -170,6 +167,12 @@ fn make_good(
   }
 }
 
+// No refund to this payment has been requested so far.
+spec fn is_untried(payment: Id) -> Bool {
+  (every Services.refund(_, _, sent) returned _ { sent.payment != payment })
+    and every Services.refund(_, _, sent) failed _ { sent.payment != payment }
+}
+
 // What the payment service's replies so far have said is done.
 spec fn done_by_reply() -> Int {
   Services.refund.calls.sum(call => if call.result is some(refund) and refund.status is :done {
@@ -194,11 +197,18 @@ fn note_accepted(log: Journal, order: Id, record: Record, payments: [Payment]) {
 // Adds each refund that the service answers with to its payment. One that fails doesn't hold up the
 // rest, and the failure is returned.
 fn send_shares(apis: Services, order: Id, shares: [Share], edit payments: [Payment]) -> Concern? {
+  proved require every i in 0..shares.size {
+    every j in 0..i { shares[i].payment != shares[j].payment }
+  }
+
+  claim before Services.refund(_, _, share) { is_untried(share.payment) }
   claim payments.sum(payment => refunds.completed(payment))
     <= (old payments).sum(payment => refunds.completed(payment)) + done_by_reply()
 
   var failure: Concern? = none
-  for share in shares {
+  for done, share in shares {
+    // Without this, the proof that no payment is asked twice is a long search, which can fail.
+    invariant every later in done..shares.size { is_untried(shares[later].payment) }
     invariant payments.sum(payment => refunds.completed(payment))
       <= (old payments).sum(payment => refunds.completed(payment)) + done_by_reply()
 
