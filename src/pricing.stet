@@ -26,6 +26,22 @@ pub fn food_cost(tallies: [Tally], discounts: [Discount]) -> FoodCost {
       and result.missing <= missing_at_menu_price(tallies)
   }
 
+  // If every discount is on the whole order, what arrived is at least as much cheaper than the menu
+  // as the whole order was. Rounding never costs the customer any part of a piaster.
+  claim if succeeds and every discount in discounts { discount.items is none } {
+    result.arrived * missing_at_menu_price(tallies)
+      <= result.missing * arrived_at_menu_price(tallies)
+  }
+
+  // A missing item that no discount covers keeps its whole price.
+  claim if succeeds {
+    result.missing >= tallies.sum(tally => if is_undiscounted(tally.item, discounts) {
+      tally.missing * tally.unit_price
+    } else {
+      0
+    })
+  }
+
   // Each discount is shared by the rule in discount_rule.stet.
   claim if succeeds {
     result.arrived == discount_rule.arrived_cost(tallies, discounts)
@@ -51,8 +67,29 @@ pub fn food_cost(tallies: [Tally], discounts: [Discount]) -> FoodCost {
         + missing_at_menu_price(tallies)
         - discounts[..at].sum(earlier => earlier.amount)
     invariant costs_in(arrived, missing) == discount_rule.costs_after(tallies, discounts[..at])
+    invariant if every any_one in discounts { any_one.items is none } {
+      total(arrived) * missing_at_menu_price(tallies)
+        <= total(missing) * arrived_at_menu_price(tallies)
+    }
 
+    invariant missing.size == tallies.size and every i, tally in tallies {
+      missing[i].item == tally.item
+        and if is_undiscounted(tally.item, discounts) {
+          missing[i].cost == tally.missing * tally.unit_price
+        }
+    }
+
+    spec was_arrived = total(arrived)
+    spec was_missing = total(missing)
     share_discount(discount, edit arrived, edit missing)
+    proof keeps_ratio(
+      was_arrived,
+      was_missing,
+      total(arrived),
+      total(missing),
+      arrived_at_menu_price(tallies),
+      missing_at_menu_price(tallies),
+    )
   }
 
   FoodCost { arrived: cost_of(arrived), missing: cost_of(missing) }
@@ -64,6 +101,16 @@ spec fn arrived_at_menu_price(tallies: [Tally]) -> Int {
 
 spec fn missing_at_menu_price(tallies: [Tally]) -> Int {
   tallies.sum(tally => tally.missing * tally.unit_price)
+}
+
+spec fn is_undiscounted(item: Text, discounts: [Discount]) -> Bool {
+  every discount in discounts { discount.items is some(named) and not named.has(item) }
+}
+
+// a : m is at most x : y, and b : n is at most a : m, so b : n is at most x : y.
+proof fn keeps_ratio(a: Int, m: Int, b: Int, n: Int, x: Int, y: Int) {
+  require 0 <= b <= a, 0 <= n <= m, x >= 0, y >= 0
+  claim if a * y <= m * x and b * m <= n * a { b * y <= n * x }
 }
 
 spec fn total(portions: [Portion]) -> Int { portions.sum(portion => portion.cost) }
@@ -99,6 +146,15 @@ fn share_discount(discount: Discount, edit arrived: [Portion], edit missing: [Po
       == discount_rule.discounted(costs_in(old arrived, old missing), discount)
   }
 
+  claim if succeeds and discount.items is none {
+    total(arrived) * total(old missing) <= total(missing) * total(old arrived)
+  }
+
+  claim missing.size == (old missing).size and every at, portion in missing {
+    portion.item == (old missing)[at].item
+      and (covers(discount, portion.item) or portion.cost == (old missing)[at].cost)
+  }
+
   arrived_costs = covered_costs(discount, arrived)
   missing_costs = covered_costs(discount, missing)
   covered: Int = arrived_costs.sum() + missing_costs.sum()
@@ -107,6 +163,13 @@ fn share_discount(discount: Discount, edit arrived: [Portion], edit missing: [Po
 
   // Rounding down leaves the odd piaster with what arrived, which favors the customer.
   off_missing = discount.amount * missing_costs.sum() / covered
+  prove if discount.items is none {
+    arrived_costs.sum() == total(arrived) and missing_costs.sum() == total(missing)
+  }
+
+  prove off_missing * covered <= discount.amount * missing_costs.sum()
+  prove (arrived_costs.sum() - discount.amount + off_missing) * missing_costs.sum()
+    <= (missing_costs.sum() - off_missing) * arrived_costs.sum()
   take_off(edit missing, money.split(off_missing, missing_costs))
   take_off(edit arrived, money.split(discount.amount - off_missing, arrived_costs))
 }
