@@ -15,6 +15,11 @@ SPEC.md is a brief, so these were decided here. The owner should confirm them.
 - **What does keeping a discount mean?** Every discount on the bill counts as earned, and its
   conditions, such as a minimum spend, are never tested again. What arrived keeps its share. A
   missing item is refunded at what it cost after its share, and not at its menu price.
+- **Is it enough to share each discount in whole piasters?** When a later discount is on some items,
+  that can return slightly less than pricing in exact fractions would, within the limits below.
+  It's usually under a piaster, but one bill of 12 lines gets back 24.09 EGP for an exact 24.10.
+  Rounding only once would end that, but would change the loss of some orders that are already
+  refunded, and a rerun would send those to a person.
 - **What is cash credit?** Cash that was paid at the door comes back as credit in the app.
 - **Does an earlier refund count?** Any refund on the order counts toward the loss, even if it was
   meant as goodwill.
@@ -33,7 +38,14 @@ SPEC.md is a brief, so these were decided here. The owner should confirm them.
 - The loss is what was paid, less the discounted cost of what arrived. A customer who paid less than
   that is fine, and is never charged.
 - The delivery fee comes back only if nothing arrived.
-- A discount is shared in proportion to cost, and its odd piaster favors the customer.
+- Each discount is shared in whole piasters, in proportion to the costs that the earlier ones left.
+  Between what arrived and what didn't, its odd piaster favors the customer. Among the lines on each
+  side, every share is less than a piaster from its proportion.
+- If no discount after the first names items, the loss is never below the exact one, which is what
+  pricing with no rounding gives. It's above it by at most a piaster for each discount.
+- Otherwise the earlier roundings carry over. Each discount before the last one that names items can
+  move the loss either way by a further piaster for each line of the bill, plus one. They can also
+  leave a discount worth more than its items, if it makes them almost free.
 - A refund is split in proportion to what's left of each payment. A declined share isn't tried again
   or moved to another payment. The other shares still go, and the order needs a person.
 - An order needs a person if a service has no record of it, refuses the request or can't be reached,

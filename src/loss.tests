@@ -1,3 +1,4 @@
+import big { Integer }
 import ./records { Discount, Line }
 import ./samples { dinner, paid_by }
 
@@ -76,4 +77,144 @@ test "nobody ends up paying more for what arrived than its discounted price" (
   // Rounding can give the customer up to a piaster for each discount, but never costs them one.
   kept = paid - assess(evidence).amount
   expect kept * menu_total <= menu_arrived * paid <= (kept + 2) * menu_total
+}
+
+// ## Rounding, when a later discount is on some items
+
+fn dish_names(positions: [Int]) -> List<Text> { positions.map(at => "dish {at}") }
+
+// An order of these dishes, with a fee of 47 piasters, that was paid in full.
+fn order_of(dishes: [Dish], discounts: [Discount]) -> Evidence {
+  var evidence = dinner(0, 0, []), bill = 47
+  evidence.statement.lines.clear()
+  for at, dish in dishes {
+    item = "dish {at}"
+    quantity = Int(dish.arrived) + dish.missing
+    evidence.statement.lines.push(Line { item, quantity, unit_price: dish.price })
+    evidence.ticket.handed_over[item] = quantity
+    evidence.trip.picked_up[item] = quantity
+    evidence.trip.delivered[item] = dish.arrived
+    bill += quantity * dish.price
+  }
+
+  evidence.statement.discounts = discounts
+  evidence.statement.delivery_fee = 47
+  evidence.statement.payments = [paid_by(:card, bill - discounts.sum(discount => discount.amount))]
+  evidence
+}
+
+// Takes `first` off the whole order, and then `second` off the dishes at these positions.
+fn two_discounts(first: Piasters, second: Piasters, positions: [Int]) -> List<Discount> {
+  [
+    Discount { code: "ALL", amount: first, items: none },
+    Discount { code: "SOME", amount: second, items: dish_names(positions) },
+  ]
+}
+
+test "the loss can be part of a piaster below the exact one" {
+  dishes = [
+    Dish { price: 127, arrived: 1, missing: 0 },
+    Dish { price: 32, arrived: 1, missing: 0 },
+    Dish { price: 146, arrived: 1, missing: 6 },
+  ]
+  evidence = order_of(dishes, two_discounts(590, 383, [2]))
+  expect evidence.statement.payments[0].amount == 255
+  expect assess(evidence).amount == 110  // It's 110.09 with no rounding.
+}
+
+test "on a long bill, it can be a whole piaster below" {
+  dishes =
+    List.filled_by(12, at => Dish { price: 1000, arrived: u8(1 - at % 2), missing: u8(at % 2) })
+  evidence = order_of(dishes, two_discounts(2500, 3900, [1, 3, 4, 7, 10]))
+  expect assess(evidence).amount == 2409  // It's 2410 with no rounding.
+}
+
+test "a discount that rounding has left too little to cover needs a person" {
+  // The two dishes would cost 1999 with no rounding, but each was given one of the odd piasters.
+  dishes = List.filled(4, Dish { price: 1000, arrived: 1, missing: 0 })
+  expect assess(order_of(dishes, two_discounts(2, 1999, [1, 3]))) fails Concern.discount_too_large(
+    "SOME"
+  )
+}
+
+// Each dish's price with no rounding, as a multiple of 1 / `denominator` of a piaster.
+data ExactPrices { prices: List<Integer>, denominator: Integer }
+
+// Returns the cost of these many of each dish, in the same unit.
+fn ExactPrices.cost(self, counts: [Int]) -> Integer {
+  var cost = Integer.from_int(0)
+  for at, count in counts { cost = cost.add(@prices[at].mul_int(count)) }
+  cost
+}
+
+// Multiplies the price of each dish that's counted by 1 - amount / their cost.
+fn ExactPrices.take_off(edit self, amount: Int, counts: [Int]) {
+  if amount == 0 { return }
+
+  before = @cost(counts)
+  after = before.sub(@denominator.mul_int(amount))
+  for at, count in counts {
+    @prices[at] = @prices[at].mul(if count > 0 { after } else { before })
+  }
+
+  @denominator = @denominator.mul(before)
+}
+
+fn ExactPrices.whole_piasters(self, counts: [Int], rounding: Round) -> Int {
+  @cost(counts).div_rounded(@denominator, rounding)?.to_int() else panic("a bill fits in an Int")
+}
+
+type Dishes = List<Dish> where it.size <= 11
+data Offer { percent: u8, covers: [Bool; 12]? }
+type Offers = List<Offer> where it.size <= 4
+
+// This holds the limits that NOTES.md gives.
+test "the loss is within its rounding limits of the exact one, whatever the discounts cover" (
+  first: Dish,
+  others: Dishes,
+  offers: Offers,
+) {
+  // Something arrives, since otherwise all that was paid goes back.
+  var dishes = copy others[..]
+  dishes.push(Dish { ..first, arrived: max(first.arrived, 1) })
+  drift_per_discount = dishes.size + 1
+
+  var exact = ExactPrices {
+    prices: dishes.map(dish => Integer.from_int(dish.price)),
+    denominator: Integer.from_int(1),
+  }
+
+  var discounts = List<Discount>(), drifting = 0, may_be_too_large = false
+  for earlier, offer in offers {
+    var counts = List<Int>(), named = List<Int>()
+    for at, dish in dishes {
+      is_covered = offer.covers is not some(covers) or covers[at]
+      counts.push(if is_covered { Int(dish.arrived) + dish.missing } else { 0 })
+      if is_covered { named.push(at) }
+    }
+
+    covered = exact.whole_piasters(counts, :floor)
+    amount = covered * Int(offer.percent % 101) / 100
+    exact.take_off(amount, counts)
+    discounts.push(Discount {
+      code: "OFF",
+      amount,
+      items: offer.covers.map(_ => dish_names(named)),
+    })
+
+    if offer.covers is not none {
+      drifting = earlier
+      if amount > covered - earlier * drift_per_discount { may_be_too_large = true }
+    }
+  }
+
+  lost = assess(order_of(dishes, discounts)) catch reason {
+    expect reason is :discount_too_large(_) and may_be_too_large
+    return
+  }
+
+  drift = drifting * drift_per_discount
+  missing = dishes.map(dish => Int(dish.missing))
+  expect lost.amount >= exact.whole_piasters(missing, :ceiling) - drift
+  expect lost.amount <= exact.whole_piasters(missing, :floor) + drift + offers.size
 }
