@@ -37,6 +37,12 @@ test "a bill with no items needs a person" {
   expect assess(evidence) fails Concern.empty_bill
 }
 
+test "a loss above the largest amount needs a person" {
+  var evidence = dinner(0, 0, [paid_by(:card, 1_000_000_000), paid_by(:voucher, 1)])
+  evidence.statement.delivery_fee = 1_000_000_000
+  expect assess(evidence) fails Concern.bill_too_large
+}
+
 data Dish { price: u16, arrived: u8, missing: u8 }
 
 // This compares the customer's position with the price that they were promised at checkout.

@@ -73,6 +73,72 @@ test "a service that fails is never taken to mean that nothing arrived" {
   })
 }
 
+// It's spelled out, since the fake writes its replies with the program's own types.
+const statement = """
+  \{"order": "A1", "branch": "Zamalek",
+   "lines": [\{"item": "koshari", "quantity": 2, "unit_price": 5000\},
+             \{"item": "feteer", "quantity": 1, "unit_price": 5000\}],
+   "discounts": [\{"code": "KOSHARI", "amount": 3000, "items": ["koshari"]\}],
+   "delivery_fee": 1500,
+   "payments": [\{"id": "card-1", "method": "card", "amount": 10800,
+                 "refunds": [\{"amount": 700, "status": "declined"\},
+                             \{"key": "desk:7", "amount": 5000, "status": "done"\}]\},
+                \{"id": "voucher-1", "method": "voucher", "amount": 2700,
+                 "refunds": [\{"amount": 100, "status": "pending"\}]\}]\}
+  """
+
+fn set_statement(body: Str) {
+  set_peer_behavior("payment", Behavior { path: "/orders/A1", body })
+}
+
+test "a statement is read as README.md describes it" {
+  Peers.add("A1", dinner(2, 0, []))
+  with_list("A1\n", () => {
+    set_statement(statement)
+    expect run_command(command).stdout == """
+      A1: repaid
+        lost 50.00 EGP, for 1 x feteer
+        declined 7.00 EGP to the card (card-1)
+        returned 50.00 EGP to the card (card-1)
+        pending 1.00 EGP to the voucher (voucher-1)
+      1 order: 1 repaid, 0 fine, 0 needing a person
+
+      """
+  })
+}
+
+test "a statement that breaks its format isn't used" {
+  Peers.add("A1", dinner(2, 0, []))
+  (right, wrong) = each(
+    ("10800", "10800.5"),
+    ("10800", "-10800"),
+    ("10800", "1000000001"),
+    ("voucher-1", "card-1"),
+    ("voucher-1", "voucher:1"),
+    (`"done"`, `"sent"`),
+    (`"refunds"`, `"returns"`),
+    (`"discounts"`, `"offers"`),
+    (`"payments"`, `"tenders"`),
+    (`"delivery_fee"`, `"fee"`),
+  )
+  with_list("A1\n", () => {
+    set_statement(statement.replace(right, wrong))
+    since = checkpoint()
+    expect run_command(command).stdout
+      .starts_with("A1: needs a person: the payment service gave no usable answer")
+    expect since.outgoing_calls("POST").is_empty()
+  })
+}
+
+test "a trip that leaves out what was delivered isn't taken to mean that nothing was" {
+  Peers.add("A1", dinner(2, 1, [paid_by(:card, 13_500)]))
+  with_list("A1\n", () => {
+    body = `{"is_closed": true, "picked_up": {"koshari": 2, "feteer": 1}}`
+    set_peer_behavior("courier", Behavior { body })
+    expect run_command(command).exit_code == 1 and Peers.returned("A1") == [0]
+  })
+}
+
 test "a statement that's for another order isn't used" {
   Peers.orders["a1"] = dinner(0, 0, [paid_by(:card, 13_500)])
   with_list("a1\n", () => {
@@ -127,6 +193,26 @@ test "a card's refund that's declined or pending doesn't move to another payment
       expect run.stdout.contains("  {Peers.card_refund_status.name} 24.00 EGP to the card")
       expect Peers.returned("A1") == [0, 1200, 400]
     }
+  })
+}
+
+test "only the shares that the service hasn't accepted are listed as unconfirmed" {
+  Peers.add("A1", short_dinner())
+  Peers.next_errors["cash-1"] = 403
+  with_list("A1\n", () => {
+    expect run_command(command).stdout == """
+      A1: needs a person: the payment service refused a request, with 403
+        lost 40.00 EGP, for 1 x feteer
+        returned 24.00 EGP to the card (card-1)
+        returned 4.00 EGP to the voucher (voucher-1)
+        unconfirmed 12.00 EGP as cash credit (cash-1)
+      1 order: 0 repaid, 0 fine, 1 needing a person
+
+      """
+
+    // With no statement to go by, whoever takes over is still told of every share that was begun.
+    set_peer("payment", :status(401))
+    expect run_command(command).stdout.count("  unconfirmed ") == 3
   })
 }
 
@@ -468,6 +554,14 @@ test "a list with a mistake stops the run before any call" {
 
     expect run_command("no-{command}").exit_code == 2
     expect since.outgoing_calls("GET").is_empty()
+  })
+}
+
+test "a run can't have no wait, or no jobs" {
+  with_list("A1\n", () => {
+    since = checkpoint()
+    expect run_command("{command} {each("--wait 0s", "--jobs 0")}").exit_code == 2
+    expect since.outgoing_calls("").is_empty()
   })
 }
 
