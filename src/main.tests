@@ -238,6 +238,16 @@ test "nothing is sent for an order whose record in the journal is damaged" {
   })
 }
 
+test "a record in the journal that can't be read isn't taken for no record" {
+  Peers.add("A1", short_dinner())
+  with_list("A1\n", () => {
+    write_file("journal/A1.json/in-the-way", "")
+    since = checkpoint()
+    expect run_command(command).stdout.starts_with("A1: needs a person: the journal can't be used")
+    expect since.outgoing_calls("").is_empty()
+  })
+}
+
 // ## Uncertain refunds
 
 fn card_dinner() -> loss.Evidence { dinner(2, 0, [paid_by(:card, 13_500)]) }
@@ -422,6 +432,20 @@ test "a refund that was accepted isn't repeated, even if the service forgets it"
   })
 }
 
+test "a refund that's missing only because the service is behind is found at a later check" {
+  Peers.add("A1", card_dinner())
+  with_list("A1\n", () => {
+    expect run_command(command).exit_code == 0
+    refunded = copy Peers.orders["A1"]
+
+    Peers.add("A1", card_dinner())
+    process = start_command(command)
+    wait(1m)
+    Peers.add("A1", refunded)
+    expect process.wait_for_exit(10m) == 0 and Peers.returned("A1") == [4000]
+  })
+}
+
 test "a refund that a check has found isn't repeated, even if the service then forgets it" {
   Peers.add("A1", card_dinner())
   Peers.card_refund_status = each(:done, :pending)
@@ -478,7 +502,9 @@ fn add_evening() {
 
 // The fake checks each refund as it's made. This checks that a run with no faults finishes the job.
 fn expect_evening_settles() {
-  expect run_command(command).stdout.ends_with("3 orders: 2 repaid, 0 fine, 1 needing a person\n")
+  run = run_command(command)
+  expect run.exit_code == 1
+  expect run.stdout.ends_with("3 orders: 2 repaid, 0 fine, 1 needing a person\n")
 
   wait(5m)  // Any request that's still on its way lands in this time.
   expect Peers.returned("A1") == [2400, 1200, 400]

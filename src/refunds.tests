@@ -86,6 +86,11 @@ test "a payment that has already had more than it paid needs a person" {
   )
 }
 
+test "this program's refunds count toward a payment's having had too much" {
+  payments = card_and_voucher([ours(3000, each(:done, :pending)), by_hand(6001, :done)])
+  expect next_step(4000, payments, first_plan()) fails Concern.over_refunded("card-1")
+}
+
 // A payment, with what someone else has refunded of it and what became of this program's share.
 data Tender { refunded: u16, left: u16, fate: RefundStatus? }
 
