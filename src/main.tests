@@ -490,6 +490,63 @@ test "a service that comes back during the run is asked again" {
   })
 }
 
+// ## Refunds that the service stops listing
+
+fn card_dinner_with(refund: Refund) -> loss.Evidence {
+  var order = card_dinner()
+  order.statement.payments[0].refunds.push(refund)
+  order
+}
+
+test "a refund by hand isn't paid again when the service falls behind during a run" {
+  Peers.add("A1", card_dinner_with(Refund { key: none, amount: 4000, status: :pending }))
+  with_list("A1\n", () => {
+    process = start_command(command)
+    wait(10s)
+    Peers.add("A1", card_dinner())
+    code = process.wait_for_exit(10m)
+    expect Peers.returned("A1") == [0] and code == 1
+  })
+}
+
+test "a refund that this journal never sent isn't paid again when the service forgets it" {
+  Peers.add("A1", card_dinner())
+  with_list("A1\n", () => {
+    if each(true, false) {
+      // This program's own attempt is refused, which is why a person steps in.
+      Peers.next_errors["card-1"] = 403
+      expect run_command(command).exit_code == 1
+    }
+
+    key = each<Text?>(none, "desk:7", "makegood:A1:card-1")
+    Peers.add("A1", card_dinner_with(Refund { key, amount: 4000, status: :done }))
+    expect run_command(command).exit_code == 0
+
+    Peers.add("A1", card_dinner())
+    account = run_command(command).stdout
+    expect Peers.returned("A1") == [0] and account.starts_with(vanished)
+  })
+}
+
+test "a refund that was listed while another service was down isn't repeated" {
+  Peers.add("A1", card_dinner())
+  with_list("A1\n", () => {
+    set_refunds(:late(5s))
+    since = checkpoint()
+    process = start_command(command)
+    wait(30s)
+
+    service = each("restaurant", "courier")
+    set_peer(service, :down)
+    wait(40s)  // The payment service lists the refund at the first check, but not at the second.
+    set_peer(service, :ok)
+    set_peer("payment", :ok)
+    Peers.add("A1", card_dinner())
+    code = process.wait_for_exit(10m)
+    expect since.outgoing_calls("POST").size == 1 and code == 1
+  })
+}
+
 // ## Faults
 
 fn add_evening() {
