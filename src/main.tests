@@ -6,7 +6,8 @@ import server/scenarios {
 }
 import ./fakes { FakeServices }
 import ./loss
-import ./records { Refund }
+import ./concern { Service }
+import ./records { Refund, RefundStatus }
 import ./samples { dinner, paid_by }
 
 with scenarios
@@ -544,6 +545,77 @@ test "a refund that was listed while another service was down isn't repeated" {
     Peers.add("A1", card_dinner())
     code = process.wait_for_exit(10m)
     expect since.outgoing_calls("POST").size == 1 and code == 1
+  })
+}
+
+// What's different about one run. `forgotten` picks among the refunds that the service has shown,
+// since no program could allow for one that it never heard of.
+data Shift { by_hand: HandRefund?, forgotten: [Bool; 4], down: Service?, is_card_refused: Bool }
+data HandRefund { is_whole: Bool, status: RefundStatus }
+type Shifts = List<Shift> where it.size <= 5
+
+// A refund that was really made, whether or not the service lists it.
+data Made { payment_index: Int, refund: Refund, was_shown: Bool }
+
+fn total_back(ledger: [Made]) -> Int {
+  ledger.filter(made => made.refund.status is not :declined).sum(made => made.refund.amount)
+}
+
+// Runs the command once for A1, which has lost 40 pounds, and adds what it pays to the ledger.
+fn work(shift: Shift, edit ledger: List<Made>) -> Text {
+  owed = 4000 - total_back(ledger)
+  if shift.by_hand is some(hand) and owed > 0 {
+    refund = if hand.is_whole {
+      Refund { key: none, amount: owed, status: hand.status }
+    } else {
+      Refund { key: "desk:{ledger.size}", amount: min(owed, 500), status: hand.status }
+    }
+
+    ledger.push(Made { payment_index: 0, refund, was_shown: false })
+  }
+
+  var order = short_dinner()
+  for at, made in ledger {
+    if not (made.was_shown and shift.forgotten[at % 4]) {
+      order.statement.payments[made.payment_index].refunds.push(made.refund)
+    }
+  }
+
+  Peers.add("A1", order)
+  Peers.next_errors.clear()
+  if shift.is_card_refused { Peers.next_errors["card-1"] = 403 }
+  for service in Service.all {
+    set_peer(service.name, if shift.down == service { :status(401) } else { :ok })
+  }
+
+  account = run_command(command).stdout
+  for payment_index, payment in Peers.orders["A1"].statement.payments {
+    for refund in payment.refunds[order.statement.payments[payment_index].refunds.size..] {
+      ledger.push(Made { payment_index, refund, was_shown: true })
+    }
+  }
+
+  if shift.down is not some(:payment) {
+    for edit made in ledger { made.was_shown = true }
+  }
+
+  account
+}
+
+test "nobody gets back more than they lost, whoever refunds and whatever the service forgets" (
+  shifts: Shifts,
+) {
+  set_time_limit(120s)
+  with_list("A1\n", () => {
+    var ledger = List<Made>(), is_smooth = true
+    for shift in shifts {
+      _ = work(shift, edit ledger)
+      expect total_back(ledger) <= 4000
+
+      // Nor is a refund held back for no reason.
+      if shift.is_card_refused or shift.forgotten.has(true) { is_smooth = false }
+      if is_smooth and shift.down is none { expect total_back(ledger) == 4000 }
+    }
   })
 }
 
