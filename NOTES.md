@@ -54,8 +54,10 @@ SPEC.md is a brief, so these were decided here. The owner should confirm them.
   payment has already had more back than it paid.
 - So does a bill with no items, an item on two lines, or a discount worth more than it covers.
 - If the loss or its split changes after refunds have begun, nothing more is sent, and the order
-  needs a person. The same goes for a refund that the service accepted, in its reply or by listing
-  it at a check, and then stops listing, and for an order whose file in the journal is damaged.
+  needs a person. So does one whose file in the journal is damaged, or can't be saved.
+- Nothing is sent for an order while the payment service leaves out a refund that it had listed or
+  accepted, whoever made it. Unless the listed ones cover the loss, the order needs a person. The
+  journal knows a refund by its payment, key and amount, once the order's other calls have ended.
 - A run checks an order that's in doubt up to three more times, `--wait` apart, and tries a refund
   at most three times. An order whose refund is still pending then needs a person, and a later run
   calls it repaid once the refunds that are done cover the loss, whoever made them.

@@ -1,16 +1,21 @@
 // Remembers which orders may have a refund on its way, so that a restart knows to check before it
-// sends. It's a folder with a file for each order that refunds were begun for.
+// sends, and which refunds they've had. It's a folder with a file for each order that has either.
 import io
 import json { Json }
 import ./concern { Concern }
 import ./records { Id }
 import ./refunds { Plan, Share }
+import ./sightings { Sighting }
 
 // No other run can open the journal while this value lasts.
 pub type Journal { folder: Path, lock: io.Lock }
 
-// `outstanding` has the plan's shares that the payment service isn't known to have accepted.
-pub data Record { plan: Plan, outstanding: List<Share> }
+pub data Record {
+  plan: Plan?,                // what this program's refunds were begun under, if any were
+  outstanding: List<Share>,   // the plan's shares that the service isn't known to have accepted
+  seen: List<Sighting> = [],  // every refund that the service has listed or answered with
+} where plan is not none or outstanding.is_empty(), "has outstanding shares but no plan"
+
 Record is Json { is_saved = true }
 
 // Fails with `busy` if another run has it open.
@@ -19,9 +24,9 @@ pub fn open(folder: Path) -> Journal {
   Journal { folder, lock: io.lock("{folder}/", 0s) }
 }
 
-pub fn Journal.load(self, order: Id) -> Record? {
+pub fn Journal.load(self, order: Id) -> Record {
   saved = io.read(@file_for(order)) catch e {
-    if e.reason is :missing { return none }
+    if e.reason is :missing { return Record { plan: none, outstanding: [] } }
     fail Concern.journal_failed("{e}")
   }
 

@@ -1,8 +1,8 @@
 // These tests run the real main against fake services, on a simulated disk, network and clock.
 import tasks
 import server/scenarios {
-  Behavior, Checkpoint, CommandResult, PeerResponse, Peers, checkpoint, peer_address, run_command,
-  set_peer, set_peer_behavior, start_command, wait, write_file,
+  Behavior, Checkpoint, CommandResult, PeerResponse, Peers, checkpoint, main_host, peer_address,
+  run_command, set_peer, set_peer_behavior, start_command, wait, write_file,
 }
 import ./fakes { FakeServices }
 import ./loss
@@ -233,7 +233,8 @@ test "a refund that's refused needs a person" {
 test "nothing is sent for an order whose record in the journal is damaged" {
   Peers.add("A1", short_dinner())
   with_list("A1\n", () => {
-    write_file("journal/A1.json", each("", "\{\}"))
+    no_plan = `{"outstanding": [{"payment": "card-1", "method": "card", "amount": 2400}]}`
+    write_file("journal/A1.json", each("", "\{\}", no_plan))
     expect run_command(command).stdout.starts_with("A1: needs a person: the journal can't be used")
     expect Peers.returned("A1") == [0, 0, 0]
   })
@@ -545,6 +546,50 @@ test "a refund that was listed while another service was down isn't repeated" {
     Peers.add("A1", card_dinner())
     code = process.wait_for_exit(10m)
     expect since.outgoing_calls("POST").size == 1 and code == 1
+  })
+}
+
+test "two refunds that look the same are both remembered" {
+  refund = Refund { key: none, amount: 2000, status: :done }
+  var twice = card_dinner_with(refund)
+  twice.statement.payments[0].refunds.push(refund)
+  Peers.add("A1", twice)
+  with_list("A1\n", () => {
+    expect run_command(command).exit_code == 0
+
+    Peers.add("A1", card_dinner_with(refund))
+    expect run_command(command).stdout.starts_with(vanished) and Peers.returned("A1") == [2000]
+  })
+}
+
+test "a pending refund by hand that's then declined hasn't vanished" {
+  Peers.add("A1", card_dinner_with(Refund { key: none, amount: 4000, status: :pending }))
+  with_list("A1\n", () => {
+    expect run_command(command).exit_code == 1
+
+    Peers.add("A1", card_dinner_with(Refund { key: none, amount: 4000, status: :declined }))
+    expect run_command(command).exit_code == 0 and Peers.returned("A1") == [4000]
+  })
+}
+
+test "a run goes no further with an order whose refunds it can't save" {
+  Peers.add("A1", card_dinner_with(Refund { key: none, amount: 4000, status: :pending }))
+  with_list("A1\n", () => {
+    write_file("journal/placeholder", "")
+    main_host().edit_disk(disk => disk.free_bytes = 0)
+    since = checkpoint()
+    expect run_command(command).stdout.starts_with("A1: needs a person: the journal can't be used")
+    expect payment_calls(since) == "GET"
+  })
+}
+
+test "a record with no list of what was seen still stops a repeat" {
+  Peers.add("A1", card_dinner())
+  with_list("A1\n", () => {
+    share = `{"payment": "card-1", "method": "card", "amount": 4000}`
+    plan = "\{\"loss\": 4000, \"shares\": [{share}]\}"
+    write_file("journal/A1.json", "\{\"plan\": {plan}, \"outstanding\": []\}")
+    expect run_command(command).stdout.starts_with(vanished) and Peers.returned("A1") == [0]
   })
 }
 

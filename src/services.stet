@@ -5,7 +5,7 @@ import web
 import ./concern { Concern, Service }
 import ./loss { Evidence }
 import ./money { Piasters }
-import ./records { Id, Refund, Statement, Ticket, Trip }
+import ./records { Id, Payment, Refund, Statement, Ticket, Trip }
 import ./refunds { Share }
 
 pub type Services { restaurant: web.Client, courier: web.Client, payment: web.Client }
@@ -22,22 +22,45 @@ fn with_retries(api: web.Client) -> web.Client {
   web.Client { ..api, timeout: 10s, retry: web.Retry { max_attempts: 3 } }
 }
 
-// Asks all three services at once.
-pub fn Services.gather(self, order: Id) -> Evidence {
+// The payment service's answer is kept even if another service gives none, since it lists refunds.
+pub type Reading = whole(Evidence) | statement_only(Statement, Concern)
+
+pub fn Reading.payments(self) -> [Payment] {
+  match self {
+    :whole(evidence) => evidence.statement.payments
+    :statement_only(statement, _) => statement.payments
+  }
+}
+
+// Asks all three services at once, and fails if the payment service gives no statement.
+pub fn Services.gather(self, order: Id) -> Reading {
   // It only reads, and never from a cache.
   claim before web.Client.send(_, _, call) {
     call.method == "GET" and call.headers.has(("cache-control", "no-cache"))
   }
 
   claim never uses network except [web.Client.send]
-  claim if succeeds { result.statement.order == order }
+  claim if succeeds and result is :whole(evidence) { evidence.statement.order == order }
 
-  (ticket, trip, statement) = tasks.all(
+  (counts, statement) = tasks.all(() => @item_counts(order), () => @statement(order))
+  match counts {
+    :answered(ticket, trip) => :whole(Evidence { ticket, trip, statement })
+    :unanswered(reason) => :statement_only(statement, reason)
+  }
+}
+
+type ItemCounts = answered(Ticket, Trip) | unanswered(Concern)
+
+// Returns its failure, which would otherwise cancel the call to the payment service.
+fn Services.item_counts(self, order: Id) -> ItemCounts {
+  (ticket, trip) = tasks.all(
     () => look_up<Ticket>(:restaurant, @restaurant, "/tickets/{order}"),
     () => look_up<Trip>(:courier, @courier, "/trips/{order}"),
-    () => @statement(order),
-  )
-  Evidence { ticket, trip, statement }
+  ) catch reason {
+    return :unanswered(reason)
+  }
+
+  :answered(ticket, trip)
 }
 
 fn Services.statement(self, order: Id) -> Statement {

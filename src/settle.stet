@@ -8,6 +8,7 @@ import ./loss
 import ./records { Id, Payment }
 import ./refunds { Share }
 import ./services { Services }
+import ./sightings
 
 const rounds_that_repeat = 2
 
@@ -75,8 +76,9 @@ fn make_good(
   // Money only moves if the sources have just agreed, and the payment has room for it.
   claim before Services.refund(_, refunded, share) {
     refunded == order
-      and any Services.gather(_, asked) returned evidence {
+      and any Services.gather(_, asked) returned reading {
         asked == order
+          and reading is :whole(evidence)
           and delivery.sources_agree(evidence.statement.lines, evidence.ticket, evidence.trip)
           and refunds.is_safe(share, evidence.statement.payments)
       }
@@ -87,11 +89,13 @@ fn make_good(
   claim before Services.refund(_, _, share) {
     last Journal.save(_, saved, record) returned _
       and saved == order
-      and record.plan.shares.has(share)
+      and record.plan is some(plan)
+      and plan.shares.has(share)
       and record.outstanding.has(share)
-      and any Services.gather(_, _) returned evidence {
-        loss.assess(evidence) returns lost
-          and record.plan.loss == lost.amount
+      and any Services.gather(_, _) returned reading {
+        reading is :whole(evidence)
+          and loss.assess(evidence) returns lost
+          and plan.loss == lost.amount
           and evidence.statement.payments.sum(payment => refunds.committed(payment))
               + record.outstanding.sum(owed => owed.amount)
             <= lost.amount
@@ -106,22 +110,49 @@ fn make_good(
   claim before Services.refund(_, _, share) {
     last Journal.load(_, loaded) returned earlier
       and loaded == order
-      and if earlier is some(record) { may_repeat and record.outstanding.has(share) }
+      and if earlier.plan is not none { may_repeat and earlier.outstanding.has(share) }
+  }
+
+  // Nothing is sent unless the records still list every refund that the journal has seen.
+  claim before Services.refund(_, _, _) {
+    last Journal.load(_, _) returned earlier
+      and any Services.gather(_, _) returned reading {
+        sightings.includes(sightings.listed(reading.payments()), earlier.seen)
+      }
+  }
+
+  // A refund that's new to the journal leads to a save, whatever the other services answered.
+  claim after Journal.load(_, _) returned earlier {
+    Journal.save called
+      or every Services.gather(_, _) returned reading {
+        sightings.includes(earlier.seen, sightings.listed(reading.payments()))
+      }
+  }
+
+  // Every save has all the refunds that were seen before, and all those that were just listed.
+  claim before Journal.save(_, _, record) {
+    last Journal.load(_, _) returned earlier
+      and sightings.includes(record.seen, earlier.seen)
+      and any Services.gather(_, _) returned reading {
+        sightings.includes(record.seen, sightings.listed(reading.payments()))
+      }
   }
 
   // No save changes a plan that was begun, or puts a share back among the outstanding ones.
   claim before Journal.save(_, saved, record) {
     saved == order
       and last Journal.load(_, _) returned earlier
-      and if earlier is some(was) {
-        record.plan == was.plan and every share in record.outstanding { was.outstanding.has(share) }
+      and if earlier.plan is not none {
+        record.plan == earlier.plan
+          and every share in record.outstanding { earlier.outstanding.has(share) }
       }
   }
 
   // An order is only closed if the sources agree, and the refunds that are done cover its loss.
   claim if succeeds {
-    any Services.gather(_, asked) returned evidence {
+    any Services.gather(_, asked) returned reading {
       asked == order
+        and reading is :whole(evidence)
         and delivery.sources_agree(evidence.statement.lines, evidence.ticket, evidence.trip)
         and loss.assess(evidence) returns lost
         and findings.loss == lost
@@ -132,21 +163,28 @@ fn make_good(
     }
   }
 
-  earlier = log.load(order)
-  findings.plan = earlier?.plan
-  evidence = apis.gather(order)
-  findings.payments = evidence.statement.payments
-  if earlier is some(record) { note_accepted(log, order, record, findings.payments) }
+  var record = log.load(order)
+  findings.plan = record.plan
+  reading = apis.gather(order)
+  findings.payments = reading.payments()
+  remember(log, order, edit record, findings.payments)
+
+  evidence = match reading {
+    :whole(whole) => whole
+    :statement_only(_, reason) => fail reason
+  }
 
   lost = loss.assess(evidence)
   findings.loss = lost
 
-  :send(plan, unsent) = refunds.next_step(lost.amount, evidence.statement.payments, earlier?.plan)
+  :send(plan, unsent) = refunds.next_step(lost.amount, evidence.statement.payments, record.plan)
     else return if lost.amount == 0 { :fine } else { :repaid }
 
-  if earlier is some(record) {
-    // A service that's recovering from an outage may be behind, or may have lost its latest
-    // records.
+  // Money that the service no longer lists may still have reached the customer.
+  forgotten = sightings.beyond(record.seen, sightings.listed(evidence.statement.payments))
+  if not forgotten.is_empty() { fail Concern.refund_vanished }
+
+  if record.plan is not none {
     if not unsent.all(share => record.outstanding.has(share)) { fail Concern.refund_vanished }
 
     // An earlier attempt that isn't listed yet may still be on its way.
@@ -154,11 +192,11 @@ fn make_good(
   }
 
   // This saves even a plan that was just loaded, since an earlier save may not have been synced.
-  begun = Record { plan, outstanding: unsent }
-  log.save(order, begun)
+  record = Record { ..record, plan, outstanding: unsent }
+  log.save(order, record)
   findings.plan = plan
   failure = send_shares(apis, order, unsent, edit findings.payments)
-  note_accepted(log, order, begun, findings.payments)
+  remember(log, order, edit record, findings.payments)
   if failure is some(reason) { fail reason }
 
   match refunds.next_step(lost.amount, findings.payments, plan) {
@@ -182,16 +220,16 @@ spec fn done_by_reply() -> Int {
   })
 }
 
-// Takes the shares that these payments list off the outstanding ones, so that they're never sent
-// again, even if the service stops listing them.
-fn note_accepted(log: Journal, order: Id, record: Record, payments: [Payment]) {
+// Saves the refunds that these payments list, so that none is paid again if the service stops
+// listing it. If that fails, so does the order, since a later round wouldn't know of them.
+fn remember(log: Journal, order: Id, edit record: Record, payments: [Payment]) {
   outstanding = refunds.unlisted(record.outstanding, payments)
-  if outstanding == record.outstanding { return }
+  fresh = sightings.beyond(sightings.listed(payments), record.seen)
+  if outstanding == record.outstanding and fresh.is_empty() { return }
 
-  // If this fails, those shares stay in doubt, and are still checked before any repeat.
-  log.save(order, Record { ..record, outstanding }) catch reason {
-    Log.line("makegood: after refunding {order}: {reason.describe()}")
-  }
+  record.outstanding = outstanding
+  record.seen.append(fresh)
+  log.save(order, record)
 }
 
 // Adds each refund that the service answers with to its payment. One that fails doesn't hold up the

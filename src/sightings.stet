@@ -1,0 +1,44 @@
+// Compares the refunds that the payment service lists now with those that it has listed before. One
+// that's recovering from an outage may be behind, or may have lost its latest records.
+import ./money { Piasters }
+import ./records { Id, Method, Payment }
+
+// A refund that the service has shown, whoever made it. Its status is left out, since that changes.
+// A refund needn't have a key, so two can look the same, and they're counted.
+pub data Sighting { payment: Id, method: Method, key: Text?, amount: Piasters }
+
+// Each refund is in `whole` at least as often as it's in `part`.
+pub spec fn includes(whole: [Sighting], part: [Sighting]) -> Bool {
+  every sighting: Sighting { times(part, sighting) <= times(whole, sighting) }
+}
+
+pub spec fn times(sightings: [Sighting], wanted: Sighting) -> Int {
+  sightings.count(sighting => sighting == wanted)
+}
+
+pub fn listed(payments: [Payment]) -> List<Sighting> {
+  payments.flat_map(payment => payment.refunds.map(refund => Sighting {
+    payment: payment.id,
+    method: payment.method,
+    key: refund.key,
+    amount: refund.amount,
+  }))
+}
+
+// Returns what's left of `these` once each of `those` has been matched with one of them.
+pub fn beyond(these: [Sighting], those: [Sighting]) -> List<Sighting> {
+  claim every sighting: Sighting {
+    times(result, sighting) == max(times(these, sighting) - times(those, sighting), 0)
+  }
+
+  var rest = copy these
+  for at, matched in those {
+    invariant every sighting: Sighting {
+      times(rest, sighting) == max(times(these, sighting) - times(those[..at], sighting), 0)
+    }
+
+    if rest.find(matched) is some(found) { _ = rest.remove(found) }
+  }
+
+  rest
+}
