@@ -664,6 +664,39 @@ test "nobody gets back more than they lost, whoever refunds and whatever the ser
   })
 }
 
+// ## Handing an order to a person
+
+const refunds_unknown = "  refunds unknown: look them up before refunding by hand\n"
+
+test "a person is told when the order's refunds couldn't be read" {
+  Peers.add("A1", card_dinner_with(Refund { key: none, amount: 4000, status: :pending }))
+  with_list("A1\n", () => {
+    if each(true, false) {
+      write_file("journal/A1.json", "\{")
+    } else {
+      set_peer("payment", :status(each(404, 503)))
+    }
+
+    expect run_command(command).stdout.contains(refunds_unknown)
+  })
+}
+
+test "a person is told which refund the service has stopped listing" {
+  Peers.add("A1", card_dinner_with(Refund { key: none, amount: 4000, status: :done }))
+  with_list("A1\n", () => {
+    expect run_command(command).exit_code == 0
+
+    Peers.add("A1", card_dinner())
+    expect run_command(command).stdout == """
+      A1: needs a person: the payment service no longer lists a refund that it had accepted
+        lost 40.00 EGP, for 1 x feteer
+        unconfirmed 40.00 EGP to the card (card-1)
+      1 order: 0 repaid, 0 fine, 1 needing a person
+
+      """
+  })
+}
+
 // ## Faults
 
 fn add_evening() {
