@@ -697,6 +697,33 @@ test "a person is told which refund the service has stopped listing" {
   })
 }
 
+// Adds up the lines for money that has gone back, or may have.
+fn total_mentioned(account: Str) -> Int {
+  account.lines().sum(line => {
+    ["returned" | "pending" | "unconfirmed", pounds, ..] = line.words().list() else return 0
+    pounds.replace(".", "").to_int() else panic("an amount follows the status")
+  })
+}
+
+test "an order that's handed over shows all that has gone back, or says that it can't" (
+  shifts: Shifts,
+  damaged_from: u8,
+) {
+  set_time_limit(120s)
+  with_list("A1\n", () => {
+    var ledger = List<Made>()
+    for at, shift in shifts {
+      is_damaged = at >= damaged_from % 8
+      if is_damaged { write_file("journal/A1.json", "\{") }
+
+      account = work(shift, edit ledger)
+      is_unknown = account.contains(refunds_unknown)
+      expect is_unknown or total_mentioned(account) >= total_back(ledger)
+      if is_unknown { expect is_damaged or shift.down is some(:payment) }
+    }
+  })
+}
+
 // ## Faults
 
 fn add_evening() {
