@@ -5,11 +5,17 @@ import ./loss { Loss }
 import ./money { in_pounds }
 import ./records { Id, Method, Payment, RefundStatus }
 import ./refunds { Plan }
+import ./sightings { Sighting }
 
 pub type Outcome = fine | repaid | needs_person(Concern)
 
 // As much as was found out about an order, so that a person who takes it over needn't start again.
-pub data Findings { loss: Loss? = none, payments: List<Payment> = [], plan: Plan? = none }
+pub data Findings {
+  loss: Loss? = none,
+  payments: List<Payment>? = none,  // none if they couldn't be read
+  plan: Plan? = none,
+  seen: List<Sighting> = [],  // the refunds that earlier readings showed
+}
 
 pub data Entry { order: Id, outcome: Outcome, findings: Findings }
 
@@ -30,20 +36,38 @@ fn Entry.lines(self) -> List<Text> {
     lines.push("  lost {in_pounds(lost.amount)}, for {items}")
   }
 
-  for payment in @findings.payments {
+  payments = @findings.payments else []
+  for payment in payments {
     for refund in payment.refunds {
       lines.push(refund_line(status_word(refund.status), refund.amount, payment.method, payment.id))
     }
   }
 
-  // Whoever takes the order over has to know that these may have gone through.
-  if @outcome is :needs_person(_) and @findings.plan is some(plan) {
-    for share in refunds.unlisted(plan.shares, @findings.payments) {
-      lines.push(refund_line("unconfirmed", share.amount, share.method, share.payment))
+  // Whoever takes the order over has to know of any money that may have gone.
+  if @outcome is :needs_person(_) {
+    for refund in @unconfirmed(payments) {
+      lines.push(refund_line("unconfirmed", refund.amount, refund.method, refund.payment))
+    }
+
+    if @findings.payments is none {
+      lines.push("  refunds unknown: look them up before refunding by hand")
     }
   }
 
   lines
+}
+
+// Returns the refunds that were begun or seen, and that these payments don't list.
+fn Entry.unconfirmed(self, payments: [Payment]) -> List<Sighting> {
+  shares = if @findings.plan is some(plan) { refunds.unlisted(plan.shares, payments) } else { [] }
+  begun = shares.map(share => Sighting {
+    payment: share.payment,
+    method: share.method,
+    key: refunds.key_for(@order, share.payment),
+    amount: share.amount,
+  })
+
+  begun + sightings.beyond(@findings.seen, sightings.listed(payments) + begun)
 }
 
 fn Outcome.describe(self) -> Text {

@@ -12,10 +12,11 @@ test "the account has each order, what went back for it, and a summary" {
     payments: [Payment { ..paid_by(:cash, 13_500), refunds }],
   }
 
+  nothing_paid = Findings { payments: some([]) }
   entries = [
     Entry { order: "A1", outcome: :repaid, findings },
-    Entry { order: "A2", outcome: :fine, findings: Findings {} },
-    Entry { order: "A3", outcome: :needs_person(:overpaid(200, 100)), findings: Findings {} },
+    Entry { order: "A2", outcome: :fine, findings: nothing_paid },
+    Entry { order: "A3", outcome: :needs_person(:overpaid(200, 100)), findings: nothing_paid },
   ]
   expect render(entries) == """
     A1: repaid
@@ -30,5 +31,6 @@ test "the account has each order, what went back for it, and a summary" {
 
 test "an item's name can't add a line to the account" {
   outcome = Outcome.needs_person(:item_billed_twice("tea\nA2: repaid"))
-  expect render([Entry { order: "A1", outcome, findings: Findings {} }]).lines().size == 2
+  findings = Findings { payments: some([]) }
+  expect render([Entry { order: "A1", outcome, findings }]).lines().size == 2
 }

@@ -158,16 +158,19 @@ fn make_good(
         and findings.loss == lost
         and evidence.statement.payments.sum(payment => refunds.completed(payment)) + done_by_reply()
           >= lost.amount
-        and findings.payments.sum(payment => refunds.completed(payment)) >= lost.amount
+        and findings.payments is some(reported)
+        and reported.sum(payment => refunds.completed(payment)) >= lost.amount
         and (result is :fine) == (lost.amount == 0)
     }
   }
 
   var record = log.load(order)
   findings.plan = record.plan
+  findings.seen = record.seen
   reading = apis.gather(order)
-  findings.payments = reading.payments()
-  remember(log, order, edit record, findings.payments)
+  var payments = copy reading.payments()
+  findings.payments = payments
+  remember(log, order, edit record, payments)
 
   evidence = match reading {
     :whole(whole) => whole
@@ -177,11 +180,11 @@ fn make_good(
   lost = loss.assess(evidence)
   findings.loss = lost
 
-  :send(plan, unsent) = refunds.next_step(lost.amount, evidence.statement.payments, record.plan)
+  :send(plan, unsent) = refunds.next_step(lost.amount, payments, record.plan)
     else return if lost.amount == 0 { :fine } else { :repaid }
 
   // Money that the service no longer lists may still have reached the customer.
-  forgotten = sightings.beyond(record.seen, sightings.listed(evidence.statement.payments))
+  forgotten = sightings.beyond(record.seen, sightings.listed(payments))
   if not forgotten.is_empty() { fail Concern.refund_vanished }
 
   if record.plan is not none {
@@ -195,11 +198,12 @@ fn make_good(
   record = Record { ..record, plan, outstanding: unsent }
   log.save(order, record)
   findings.plan = plan
-  failure = send_shares(apis, order, unsent, edit findings.payments)
-  remember(log, order, edit record, findings.payments)
+  failure = send_shares(apis, order, unsent, edit payments)
+  findings.payments = payments
+  remember(log, order, edit record, payments)
   if failure is some(reason) { fail reason }
 
-  match refunds.next_step(lost.amount, findings.payments, plan) {
+  match refunds.next_step(lost.amount, payments, plan) {
     :settled => :repaid
     :send(_, _) => panic("every share has had an answer")
   }
