@@ -7,7 +7,7 @@ import server/scenarios {
 import ./fakes { FakeServices }
 import ./loss
 import ./concern { Service }
-import ./records { Refund, RefundStatus }
+import ./records { Discount, Line, Refund, RefundStatus }
 import ./samples { dinner, paid_by }
 
 with scenarios
@@ -787,6 +787,42 @@ test "a second run is refused while the first has the journal" {
     expect run_command(command)
       == CommandResult { exit_code: 2, stderr: "makegood: another run has the journal\n" }
     expect first.wait_for_exit(1m) == 0
+  })
+}
+
+// ## The order of a statement's lists
+
+// One of each dish, of which the even ones arrived. It has `first` off the whole order, and then
+// `second` off the dishes at these positions. A voucher and a card paid for it.
+fn banquet(prices: [Int], first: Int, second: Int, positions: [Int]) -> loss.Evidence {
+  bill = prices.sum() - first - second + 1500
+  var order = dinner(0, 0, [paid_by(:card, bill - 1000), paid_by(:voucher, 1000)])
+  order.statement.lines.clear()
+  for at, unit_price in prices {
+    item = "dish {at}"
+    order.statement.lines.push(Line { item, quantity: 1, unit_price })
+    order.ticket.handed_over[item] = 1
+    order.trip.picked_up[item] = 1
+    order.trip.delivered[item] = 1 - at % 2
+  }
+
+  order.statement.discounts = [
+    Discount { code: "ALL", amount: first, items: none },
+    Discount { code: "SOME", amount: second, items: positions.map(at => "dish {at}") },
+  ]
+  order
+}
+
+test "a repaid order stays repaid when the service lists its lines in another order" {
+  Peers.add("A1", banquet(List.filled(12, 1000), 2500, 3900, [1, 3, 4, 7, 10]))
+  with_list("A1\n", () => {
+    first = run_command(command)
+    expect first.exit_code == 0
+
+    var relisted = copy Peers.orders["A1"]
+    relisted.statement.lines.reverse()
+    Peers.add("A1", relisted)
+    expect run_command(command) == first
   })
 }
 
