@@ -1,4 +1,5 @@
 // These tests run the real main against fake services, on a simulated disk, network and clock.
+import random
 import tasks
 import server/scenarios {
   Behavior, Checkpoint, CommandResult, PeerResponse, Peers, checkpoint, main_host, peer_address,
@@ -836,6 +837,38 @@ test "the order in which the service lists the payments doesn't move a piaster" 
   with_list("A1\n", () => {
     expect run_command(command).stdout.contains("  returned 13.34 EGP to the voucher")
   })
+}
+
+test "a bill gets the same refunds however its lines, payments and items are listed" (seed: u64) {
+  set_time_limit(120s)
+  var rng = random.new(seed), list = ""
+  for number in 0..8 {
+    prices = List.filled_by(2 + rng.below(10), _ => 2000 + rng.below(9000))
+    positions = List.filled_by(prices.size, at => at).filter(at => at == 0 or rng.below(2) == 0)
+    second = positions.sum(at => prices[at]) / 2
+    var order = banquet(prices, rng.below(prices.sum() / 4), second, positions)
+    Peers.add("A{number}", order)
+
+    rng.shuffle(edit order.statement.lines)
+    rng.shuffle(edit order.statement.payments)
+    if edit order.statement.discounts[1].items is some(items) { rng.shuffle(edit items) }
+    Peers.add("B{number}", order)
+    list.add("A{number}\nB{number}\n")
+  }
+
+  with_list(list, () => {
+    expect run_command(command).exit_code == 0
+    for number in 0..8 {
+      expect returned_by_id("A{number}") == returned_by_id("B{number}")
+    }
+  })
+}
+
+fn returned_by_id(order: Str) -> Map<Text, Int> {
+  Map.of(
+    Peers.orders[order].statement.payments,
+    payment => ("{payment.id}", Int(payment.refunds.sum(refund => refund.amount))),
+  )
 }
 
 // ## The command line
