@@ -41,6 +41,8 @@ SPEC.md is a brief, so these were decided here. The owner should confirm them.
 - Each discount is shared in whole piasters, in proportion to the costs that the earlier ones left.
   Between what arrived and what didn't, its odd piaster favors the customer. Among the lines on each
   side, every share is less than a piaster from its proportion.
+- Lines are taken in order of their items' names, and payments in order of their ids, however the
+  service lists them.
 - If no discount after the first names items, the loss is never below the exact one, which is what
   pricing with no rounding gives. It's above it by at most a piaster for each discount.
 - Otherwise the earlier roundings carry over. Each discount before the last one that names items can

@@ -70,6 +70,7 @@ fn Services.statement(self, order: Id) -> Statement {
   if statement.order != order { fail Concern.unknown_order(:payment) }
 
   // Their order decides which gets an odd piaster, so it has to be the same every time.
+  statement.lines.sort_by(line => line.item[..])
   statement.payments = statement.payments.sorted_by(payment => payment.id[..])
   statement
 }
