@@ -31,3 +31,7 @@ test "a line that isn't an id is refused" {
   bad = each("A 2", "../A2", "A:2", "طلب", "A".repeat(65))
   expect parse("A1\n{bad}\n") fails BadLine { number: 2 }
 }
+
+test "a comment doesn't swallow the list in a file whose lines end in CR" {
+  expect parse("# Zamalek\rA1\rA2\r").join(" ") == "A1 A2"
+}
