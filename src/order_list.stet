@@ -35,3 +35,26 @@ test "a line that isn't an id is refused" {
 test "a comment doesn't swallow the list in a file whose lines end in CR" {
   expect parse("# Zamalek\rA1\rA2\r").join(" ") == "A1 A2"
 }
+
+type SampleLine = order(u8) | comment | blank
+
+test "every order is read once, in its place, however the lines end" (
+  lines: List<(SampleLine, u8)>,
+) {
+  endings = ["\n", "\r\n", "\r"]
+  var text = "", expected = List<Text>()
+  for (line, ending) in lines {
+    match line {
+      :order(number) => {
+        text.add("A{number % 8}")
+        expected.push_unique("A{number % 8}")
+      }
+      :comment => text.add("# A9")
+      :blank => text.add(" ")
+    }
+
+    text.add(endings[ending % 3])
+  }
+
+  expect parse(text).join(" ") == expected.join(" ")
+}
