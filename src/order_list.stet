@@ -12,8 +12,10 @@ pub fn parse(text: Str) -> List<Id> {
     }
   }
 
+  // `lines` doesn't split at a bare CR, which would let a comment run on over the ids after it.
+  normalized = text.replace("\r\n", "\n").replace("\r", "\n")
   var orders = Set<Id>()
-  for index, line in text.lines() {
+  for index, line in normalized.lines() {
     id = line.trim()
     if id.is_empty() or id.starts_with("#") { continue }
     orders.add(Id.of(id) else fail BadLine { number: index + 1 })
@@ -29,7 +31,8 @@ test "blank lines, comments and repeats are skipped" {
 
 test "a line that isn't an id is refused" {
   bad = each("A 2", "../A2", "A:2", "طلب", "A".repeat(65))
-  expect parse("A1\n{bad}\n") fails BadLine { number: 2 }
+  ending = each("\n", "\r\n", "\r")
+  expect parse("A1{ending}{bad}{ending}") fails BadLine { number: 2 }
 }
 
 test "a comment doesn't swallow the list in a file whose lines end in CR" {
