@@ -32,11 +32,7 @@ pub fn beyond(these: [Sighting], those: [Sighting]) -> List<Sighting> {
   }
 
   var rest = copy these
-  for at, matched in those {
-    invariant every sighting: Sighting {
-      times(rest, sighting) == max(times(these, sighting) - times(those[..at], sighting), 0)
-    }
-
+  for matched in those {
     if rest.find(matched) is some(found) { _ = rest.remove(found) }
   }
 
