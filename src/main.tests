@@ -573,6 +573,25 @@ test "a pending refund by hand that's then declined hasn't vanished" {
   })
 }
 
+test "a declined refund by hand isn't taken for the second try that looks like it" {
+  declined = card_dinner_with(Refund { key: none, amount: 4000, status: :declined })
+  Peers.add("A1", declined)
+  with_list("A1\n", () => {
+    set_peer("courier", :status(401))
+    expect run_command(command).exit_code == 1
+
+    // The service shows only the second try, and then only the first.
+    set_peer("courier", :ok)
+    second_try = Refund { key: none, amount: 4000, status: each(:done, :pending) }
+    Peers.add("A1", card_dinner_with(second_try))
+    _ = run_command(command)
+
+    Peers.add("A1", declined)
+    account = run_command(command).stdout
+    expect Peers.returned("A1") == [0] and account.starts_with(vanished)
+  })
+}
+
 test "a run goes no further with an order whose refunds it can't save" {
   Peers.add("A1", card_dinner_with(Refund { key: none, amount: 4000, status: :pending }))
   with_list("A1\n", () => {
