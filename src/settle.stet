@@ -227,12 +227,20 @@ spec fn done_by_reply() -> Int {
 // Saves the refunds that these payments list, so that none is paid again if the service stops
 // listing it. If that fails, so does the order, since a later round wouldn't know of them.
 fn remember(log: Journal, order: Id, edit record: Record, payments: [Payment]) {
-  outstanding = refunds.unlisted(record.outstanding, payments)
-  fresh = sightings.beyond(sightings.listed(payments), record.seen)
-  if outstanding == record.outstanding and fresh.is_empty() { return }
+  // A refund stays declined. So if it isn't listed as that, any that looks like it is another one.
+  declined = sightings.declined_without_key(payments)
+  known = sightings.listed(payments) + sightings.beyond(record.declined, declined)
 
-  record.outstanding = outstanding
-  record.seen.append(fresh)
+  updated = Record {
+    ..record,
+    outstanding: refunds.unlisted(record.outstanding, payments),
+    seen: sightings.union(record.seen, known),
+    declined: sightings.union(record.declined, declined),
+  }
+
+  if updated == record { return }
+
+  record = updated
   log.save(order, record)
 }
 
