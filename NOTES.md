@@ -23,6 +23,13 @@ SPEC.md is a brief, so these were decided here. The owner should confirm them.
 - **What is cash credit?** Cash that was paid at the door comes back as credit in the app.
 - **Does an earlier refund count?** Any refund on the order counts toward the loss, even if it was
   meant as goodwill.
+- **Should getting back too much need a person?** An order whose refunds come to more than its loss
+  is called repaid, with each one listed, unless a payment has had more back than it paid. Flagging
+  it would catch a double refund, but also every goodwill refund on top of a loss.
+- **Are ids ever written as `#10432`?** Such a line is a comment, and is skipped without a word.
+  Refusing it would catch that, but would stop anyone from commenting an order out that way.
+- **Should a run give up on a service that hangs?** It doesn't. Each order waits 30 seconds in each
+  of four rounds, so 16 orders take two minutes, and the account only comes at the end.
 
 ## Rules that must always hold
 1. No customer gets back more than they paid, in whole piasters, by any one way of paying.
@@ -58,8 +65,10 @@ SPEC.md is a brief, so these were decided here. The owner should confirm them.
 - If the loss or its split changes after refunds have begun, nothing more is sent, and the order
   needs a person. So does one whose file in the journal is damaged, or can't be saved.
 - Nothing is sent for an order while the payment service leaves out a refund that it had listed or
-  accepted, whoever made it. Unless the listed ones cover the loss, the order needs a person. The
-  journal knows a refund by its payment, key and amount, once the order's other calls have ended.
+  accepted, whoever made it. Unless the listed ones cover the loss, the order needs a person.
+- The journal knows a refund by its payment, key and amount, so it may take two with no key for one,
+  if they're never listed together. It saves a refund once the order's other calls have ended, so a
+  run that's killed before then leaves it to be found at the next check.
 - A run checks an order that's in doubt up to three more times, `--wait` apart, and tries a refund
   at most three times. An order whose refund is still pending then needs a person, and a later run
   calls it repaid once the refunds that are done cover the loss, whoever made them.
