@@ -592,6 +592,17 @@ test "a declined refund by hand isn't taken for the second try that looks like i
   })
 }
 
+test "a refund by hand that was done isn't taken for a declined one that looks like it" {
+  Peers.add("A1", card_dinner_with(Refund { key: none, amount: 4000, status: :done }))
+  with_list("A1\n", () => {
+    expect run_command(command).exit_code == 0
+
+    Peers.add("A1", card_dinner_with(Refund { key: none, amount: 4000, status: :declined }))
+    account = run_command(command).stdout
+    expect Peers.returned("A1") == [0] and account.contains("  unconfirmed 40.00 EGP")
+  })
+}
+
 test "a run goes no further with an order whose refunds it can't save" {
   Peers.add("A1", card_dinner_with(Refund { key: none, amount: 4000, status: :pending }))
   with_list("A1\n", () => {
