@@ -66,9 +66,10 @@ SPEC.md is a brief, so these were decided here. The owner should confirm them.
   needs a person. So does one whose file in the journal is damaged, or can't be saved.
 - Nothing is sent for an order while the payment service leaves out a refund that it had listed or
   accepted, whoever made it. Unless the listed ones cover the loss, the order needs a person.
-- The journal knows a refund by its payment, key and amount, so it may take two with no key for one,
-  if they're never listed together. It saves a refund once the order's other calls have ended, so a
-  run that's killed before then leaves it to be found at the next check.
+- The journal knows a refund by its payment, key and amount. Two with no key that are never listed
+  together are taken for one, if they have the same status or the first was pending.
+- A refund is saved in the journal once the order's other calls have ended. If the run is killed
+  before then, it's left to be found at the next check.
 - A run checks an order that's in doubt up to three more times, `--wait` apart, and tries a refund
   at most three times. An order whose refund is still pending then needs a person, and a later run
   calls it repaid once the refunds that are done cover the loss, whoever made them.

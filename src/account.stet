@@ -14,7 +14,7 @@ pub data Findings {
   loss: Loss? = none,
   payments: List<Payment>? = none,  // none if they couldn't be read
   plan: Plan? = none,
-  seen: List<Sighting> = [],  // the refunds that earlier readings showed
+  seen: List<Sighting> = [],  // the refunds that the journal knows of
 }
 
 pub data Entry { order: Id, outcome: Outcome, findings: Findings }

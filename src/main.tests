@@ -652,7 +652,9 @@ fn work(shift: Shift, edit ledger: List<Made>) -> Text {
 
   var order = short_dinner()
   for at, made in ledger {
-    if not (made.was_shown and shift.forgotten[at % 4]) {
+    // No program could notice a refund being swapped for a new one that's exactly the same.
+    has_new_twin = ledger.any(other => not other.was_shown and other.refund == made.refund)
+    if not (made.was_shown and shift.forgotten[at % 4]) or has_new_twin {
       order.statement.payments[made.payment_index].refunds.push(made.refund)
     }
   }

@@ -171,6 +171,7 @@ fn make_good(
   var payments = copy reading.payments()
   findings.payments = payments
   remember(log, order, edit record, payments)
+  findings.seen = record.seen
 
   evidence = match reading {
     :whole(whole) => whole
@@ -227,14 +228,18 @@ spec fn done_by_reply() -> Int {
 // Saves the refunds that these payments list, so that none is paid again if the service stops
 // listing it. If that fails, so does the order, since a later round wouldn't know of them.
 fn remember(log: Journal, order: Id, edit record: Record, payments: [Payment]) {
-  // A refund stays declined. So if it isn't listed as that, any that looks like it is another one.
-  declined = sightings.declined_without_key(payments)
-  known = sightings.listed(payments) + sightings.beyond(record.declined, declined)
+  // A refund stays done or declined. If it isn't listed as that, any that looks like it is another.
+  done = sightings.without_key(payments, :done)
+  declined = sightings.without_key(payments, :declined)
+  known = sightings.listed(payments)
+    + sightings.beyond(record.done, done)
+    + sightings.beyond(record.declined, declined)
 
   updated = Record {
     ..record,
     outstanding: refunds.unlisted(record.outstanding, payments),
     seen: sightings.union(record.seen, known),
+    done: sightings.union(record.done, done),
     declined: sightings.union(record.declined, declined),
   }
 

@@ -1,7 +1,7 @@
 // Compares the refunds that the payment service lists now with those that it has listed before. One
 // that's recovering from an outage may be behind, or may have lost its latest records.
 import ./money { Piasters }
-import ./records { Id, Method, Payment, Refund }
+import ./records { Id, Method, Payment, Refund, RefundStatus }
 
 // A refund that the service has shown, whoever made it. Its status is left out, since that changes.
 // A refund needn't have a key, so two can look the same, and they're counted.
@@ -20,11 +20,11 @@ pub fn listed(payments: [Payment]) -> List<Sighting> {
   payments.flat_map(payment => payment.refunds.map(refund => sighting_of(payment, refund)))
 }
 
-// A person's second try at one of these looks just like it, apart from its status.
-pub fn declined_without_key(payments: [Payment]) -> List<Sighting> {
+// With no key, only their status tells these from another try at the same amount.
+pub fn without_key(payments: [Payment], status: RefundStatus) -> List<Sighting> {
   payments.flat_map(payment => {
-    declined = payment.refunds.filter(refund => refund.key is none and refund.status is :declined)
-    declined.map(refund => sighting_of(payment, refund))
+    keyless = payment.refunds.filter(refund => refund.key is none and refund.status == status)
+    keyless.map(refund => sighting_of(payment, refund))
   })
 }
 
