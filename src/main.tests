@@ -918,6 +918,19 @@ test "a list with a mistake stops the run before any call" {
   })
 }
 
+const leave_out_the_hash =
+  "isn't an order's id: leave out the #, or put a space after it for a comment\n"
+
+test "an id that's written with a # stops the run, and isn't taken for a comment" {
+  for id in ["10431", "10432", "10433"] { Peers.add(id, card_dinner()) }
+  with_list("10431\n#10432\n10433\n", () => {
+    since = checkpoint()
+    expect run_command(command)
+      == CommandResult { exit_code: 2, stderr: "makegood: line 2 of the list {leave_out_the_hash}" }
+    expect since.outgoing_calls("").is_empty()
+  })
+}
+
 test "a run can't have no wait, or no jobs" {
   with_list("A1\n", () => {
     since = checkpoint()
