@@ -12,16 +12,36 @@ pub fn parse(text: Str) -> List<Id> {
     }
   }
 
-  // `lines` doesn't split at a bare CR, which would let a comment run on over the ids after it.
-  normalized = text.replace("\r\n", "\n").replace("\r", "\n")
+  // No line is passed over unless it's blank or a comment.
+  claim if succeeds {
+    every line in split_lines(text) {
+      line.trim().is_empty()
+        or is_comment(line.trim_start())
+        or any order in result { order == line.trim() }
+    }
+  }
+
   var orders = Set<Id>()
-  for index, line in normalized.lines() {
+  for index, line in split_lines(text) {
     id = line.trim()
     if id.is_empty() or id.starts_with("#") { continue }
     orders.add(Id.of(id) else fail BadLine { number: index + 1 })
   }
 
   orders.keys()
+}
+
+// It begins with one or more #, and then has a space or a tab, or ends.
+spec fn is_comment(line: Str) -> Bool {
+  any hashes in 1..=line.size {
+    (every at in 0..hashes { line[at] == '#' })
+      and (hashes == line.size or line[hashes] is ' ' | '\t')
+  }
+}
+
+// `lines` doesn't split at a bare CR, which would let a comment run on over the ids after it.
+fn split_lines(text: Str) -> List<Text> {
+  text.replace("\r\n", "\n").replace("\r", "\n").lines().map(line => copy line)
 }
 
 test "blank lines, comments and repeats are skipped" {
