@@ -26,8 +26,6 @@ SPEC.md is a brief, so these were decided here. The owner should confirm them.
 - **Should getting back too much need a person?** An order whose refunds come to more than its loss
   is called repaid, with each one listed, unless a payment has had more back than it paid. Flagging
   it would catch a double refund, but also every goodwill refund on top of a loss.
-- **Are ids ever written as `#10432`?** Such a line is a comment, and is skipped without a word.
-  Refusing it would catch that, but would stop anyone from commenting an order out that way.
 - **Should a run give up on a service that hangs?** It doesn't. Each order waits 30 seconds in each
   of four rounds, so 16 orders take two minutes, and the account only comes at the end.
 
@@ -39,7 +37,8 @@ SPEC.md is a brief, so these were decided here. The owner should confirm them.
 4. A discount that was earned before the outage is never taken away.
 5. An order is called repaid only when all that the customer lost has gone back, and fine only when
    they lost nothing.
-6. Every order on the list is in the final account, once.
+6. Every line of the list is blank, a comment, or an order that's in the final account, once.
+   Otherwise the run refuses to start.
 
 ## Other rules
 - The loss is what was paid, less the discounted cost of what arrived. A customer who paid less than
@@ -73,5 +72,5 @@ SPEC.md is a brief, so these were decided here. The owner should confirm them.
 - A run checks an order that's in doubt up to three more times, `--wait` apart, and tries a refund
   at most three times. An order whose refund is still pending then needs a person, and a later run
   calls it repaid once the refunds that are done cover the loss, whoever made them.
-- An order that's listed twice counts once. A line that isn't an id stops the run before any call.
+- An order that's listed twice counts once. An id or a comment may be indented, by spaces or tabs.
 - A second run is refused while another has the journal.

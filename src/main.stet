@@ -3,6 +3,7 @@
 // Settles a list of orders that an outage may have disrupted, and prints an account of them.
 import cli
 import io
+import system
 import ./account
 import ./journal
 import ./order_list
@@ -49,7 +50,7 @@ fn main() -> u8 {
   }
 
   orders = order_list.parse(list) catch bad {
-    return io.report(could_not_start, "makegood: line {bad.number} of the list isn't an order's id")
+    return io.report(could_not_start, "makegood: {system.unquoted_line(bad.describe())}")
   }
 
   log = journal.open(options.journal.path()) catch e {
