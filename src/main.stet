@@ -44,7 +44,6 @@ const account_lost: u8 = 3
 
 fn main() -> u8 {
   options = cli.read<Options>("makegood") catch e { return cli.report(e) }
-  apis = services.from_env() catch e { return io.report(could_not_start, "makegood: {e}") }
   list = io.read_text(options.orders.path()) catch e {
     return io.report(could_not_start, "makegood: {e}")
   }
@@ -53,6 +52,7 @@ fn main() -> u8 {
     return io.report(could_not_start, "makegood: {system.unquoted_line(bad.describe())}")
   }
 
+  apis = services.from_env() catch e { return io.report(could_not_start, "makegood: {e}") }
   log = journal.open(options.journal.path()) catch e {
     if e.reason is :busy {
       return io.report(could_not_start, "makegood: another run has the journal")

@@ -931,6 +931,19 @@ test "an id that's written with a # stops the run, and isn't taken for a comment
   })
 }
 
+test "a bad line is reported even where the services' settings aren't set" {
+  (list, number) = each(
+    ("10431\n#10432\n10433\n", 2),
+    ("#10432 late, called twice\n10433\n", 1),
+    ("# Zamalek\r\n#\r\n## Friday night\r\n#\t10429\r\n# 10430\r\n10431\r\n  #10432\r\n", 7),
+    ("10431\n\n#١٠٤٣٢\n", 3),
+  )
+  scenarios.run(main, autostart: false, files: [("orders", list)], () => {
+    stderr = "makegood: line {number} of the list {leave_out_the_hash}"
+    expect run_command(command) == CommandResult { exit_code: 2, stderr }
+  })
+}
+
 test "a run can't have no wait, or no jobs" {
   with_list("A1\n", () => {
     since = checkpoint()
