@@ -22,6 +22,7 @@ pub type Concern =
   | refund_unconfirmed
   | refund_vanished
   | journal_failed(why: Text)
+  | not_reached
 
 // What each source says about one item.
 pub data ItemHistory { item: Text, ordered: Int, handed_over: Int, picked_up: Int, delivered: Int }
@@ -47,6 +48,7 @@ pub fn Concern.describe(self) -> Text {
     :refund_unconfirmed => "a refund was attempted, but the payment service hasn't confirmed it"
     :refund_vanished => "the payment service no longer lists a refund that it had accepted"
     :journal_failed(why) => "the journal can't be used: {why}"
+    :not_reached => "the run reached its time limit before checking this order"
   }
 }
 

@@ -16,14 +16,16 @@ import ./settle
 data Options {
   orders: cli.File,
   journal: cli.File,
-  jobs: Jobs = 16,   // work on this many orders at once
+  jobs: Jobs = 16,  // work on this many orders at once
   wait: Wait = 45s,  // how long an uncertain refund is given to show up, before it's repeated
+  time_limit: TimeLimit = 15m,  // start no check or wait after this long, not counting the waits
 }
 
 Options is cli.Cli { orders as "ORDERS", journal as "JOURNAL" }
 
 type Jobs = Int where it >= 1
 type Wait = Duration where it > 0s
+type TimeLimit = Duration where it > 0s
 
 // `make_good` requests every refund and saves every record, so its claims cover them all.
 claim never uses services.Services.refund except [settle.make_good]
@@ -43,6 +45,7 @@ const could_not_start: u8 = 2
 const account_lost: u8 = 3
 
 fn main() -> u8 {
+  started = Clock.monotonic()
   options = cli.read<Options>("makegood") catch e { return cli.report(e) }
   list = io.read_text(options.orders.path()) catch e {
     return io.report(could_not_start, "makegood: {e}")
@@ -61,8 +64,13 @@ fn main() -> u8 {
     return io.report(could_not_start, "makegood: {e}")
   }
 
-  entries =
-    settle.settle_all(apis, log, orders, settle.Pace { jobs: options.jobs, wait: options.wait })
+  pace = settle.Pace {
+    jobs: options.jobs,
+    wait: options.wait,
+    deadline: started + options.time_limit,
+  }
+
+  entries = settle.settle_all(apis, log, orders, pace)
   io.write_stdout(account.render(entries)) catch e {
     return io.report(account_lost, "makegood: can't print the account, so run this again: {e}")
   }

@@ -757,6 +757,136 @@ test "an order that's handed over shows all that has gone back, or says that it 
   })
 }
 
+// ## The time limit
+
+// Adds the orders from A1 up, which each owe 32 pounds to a card and 8 to a voucher, and lists
+// them.
+fn add_orders(count: Int) -> Text {
+  var list = ""
+  for number in 1..=count {
+    Peers.add("A{number}", dinner(2, 0, [paid_by(:card, 10_800), paid_by(:voucher, 2700)]))
+    list.add("A{number}\n")
+  }
+
+  list
+}
+
+fn repaid_entry(order: Str) -> Text {
+  """
+    {order}: repaid
+      lost 40.00 EGP, for 1 x feteer
+      returned 32.00 EGP to the card (card-1)
+      returned 8.00 EGP to the voucher (voucher-1)
+
+    """
+}
+
+const out_of_time = "needs a person: the run reached its time limit before checking this order\n"
+
+fn unreached_entry(order: Str) -> Text { "{order}: {out_of_time}{refunds_unknown}" }
+
+const no_response = "service gave no usable answer: no response in time\n"
+
+test "a hanging service holds the account back only until the time limit, and a later run goes on" {
+  with_list(add_orders(48), () => {
+    set_peer("courier", :stall)
+    since = checkpoint()
+    start = Clock.now()
+    run = run_command("{command} --time-limit 5s")
+    expect run.exit_code == 1 and 30s <= Clock.now() - start < 32s
+    expect since.outgoing_calls("POST").is_empty() and not run.stderr.contains("waiting")
+
+    var expected = ""
+    for number in 1..=16 {
+      expected.add("A{number}: needs a person: the courier {no_response}")
+    }
+
+    for number in 17..=48 { expected.add(unreached_entry("A{number}")) }
+    expect run.stdout == "{expected}48 orders: 0 repaid, 0 fine, 48 needing a person\n"
+
+    set_peer("courier", :ok)
+    rerun = run_command(command)
+    expect rerun.exit_code == 0
+    expect rerun.stdout.ends_with("48 orders: 48 repaid, 0 fine, 0 needing a person\n")
+    for number in 1..=48 { expect Peers.returned("A{number}") == [3200, 800] }
+  })
+}
+
+test "a check that has begun sends all of its refunds, and no other begins" {
+  with_list(add_orders(2), () => {
+    set_refunds(:slow(2s))
+    since = checkpoint()
+    summary = "2 orders: 1 repaid, 0 fine, 1 needing a person\n"
+    expect run_command("{command} --jobs 1 --time-limit 1s") == CommandResult {
+      exit_code: 1,
+      stdout: repaid_entry("A1") + unreached_entry("A2") + summary,
+    }
+
+    expect Peers.returned("A1") == [3200, 800]
+    expect since.outgoing_calls("").all(call => not call.text.contains("A2"))
+  })
+}
+
+test "a wait isn't cut short by the time limit, and doesn't count toward it" {
+  with_list(add_orders(1), () => {
+    Peers.next_errors["card-1"] = 0  // The connection is closed, with no response.
+    since = checkpoint()
+    start = Clock.now()
+    run = run_command("{command} --wait 5s --time-limit 2s")
+    expect run.exit_code == 0 and Clock.now() - start >= 5s
+    expect run.stdout.starts_with(repaid_entry("A1")) and Peers.returned("A1") == [3200, 800]
+    expect payment_calls(since) == "GET POST POST GET POST"
+  })
+}
+
+test "the time of every round counts, and an order keeps the entry from its latest check" {
+  with_list(add_orders(3), () => {
+    // The first round takes 90s. In the second, A1 is repaid at 98s and A2 at 106s.
+    set_peer("courier", :stall)
+    process = start_command("{command} --jobs 1 --time-limit 102s")
+    wait(100s)
+    set_peer("courier", :slow(8s))
+    expect process.wait_for_exit(10m) == 1 and process.stderr().count("waiting") == 1
+    expect process.stdout()
+      == repaid_entry("A1")
+        + repaid_entry("A2")
+        + "A3: needs a person: the courier {no_response}"
+        + "3 orders: 2 repaid, 0 fine, 1 needing a person\n"
+  })
+}
+
+test "a refund that's in doubt at the time limit is shown, and a later run waits for it" {
+  with_list(add_orders(1), () => {
+    set_peer("courier", :slow(2s))
+    set_refunds(:late(29s))
+    since = checkpoint()
+    run = run_command("{command} --time-limit 1s")
+    expect run.exit_code == 1 and not run.stderr.contains("waiting")
+    expect total_mentioned(run.stdout) == 4000 and Peers.returned("A1") == [0, 0]
+
+    expect run_command("{command} --time-limit 3s").exit_code == 0
+    expect payment_calls(since) == "GET POST POST GET GET" and Peers.returned("A1") == [3200, 800]
+  })
+}
+
+test "an order that an earlier run repaid isn't called repaid by a run that never reaches it" {
+  with_list(add_orders(2), () => {
+    expect run_command(command).exit_code == 0
+
+    set_peer("courier", :slow(2s))
+    run = run_command("{command} --jobs 1 --time-limit 1s")
+    expect run.exit_code == 1 and run.stdout.starts_with(repaid_entry("A1") + unreached_entry("A2"))
+  })
+}
+
+test "the time limit is 15 minutes by default" {
+  with_list(add_orders(32), () => {
+    set_peer("courier", :stall)  // Each check takes a little over 30s.
+    process = start_command("{command} --jobs 1")
+    expect process.wait_for_exit(1h) == 1 and process.stdout().count(out_of_time) == 2
+  })
+}
+
 // ## Faults
 
 fn add_evening() {
@@ -941,6 +1071,13 @@ test "a bad line is reported even where the services' settings aren't set" {
   scenarios.run(main, autostart: false, files: [("orders", list)], () => {
     stderr = "makegood: line {number} of the list {leave_out_the_hash}"
     expect run_command(command) == CommandResult { exit_code: 2, stderr }
+  })
+}
+
+test "a run can't have no time" {
+  scenarios.run(main, autostart: false, files: [("orders", "10431\n")], () => {
+    run = run_command("{command} --time-limit 0s")
+    expect run.exit_code == 2 and run.stdout == "" and run.stderr.contains("more than 0s")
   })
 }
 

@@ -13,37 +13,57 @@ import ./sightings
 const rounds_that_repeat = 2
 
 // `wait` is longer than the payment service can take to act on a request and list the result.
-pub data Pace { jobs: Int, wait: Duration }
+// `deadline` is when the run would reach its time limit if it never waited.
+pub data Pace { jobs: Int, wait: Duration, deadline: MonotonicTime }
 
 // Works in rounds. The first visits every order, and each later one waits and then visits those
 // that are still in doubt. By then any earlier request, even one from a run that was killed, has
 // either shown up in the payment service's records or never will. The last round repeats nothing,
 // and finds out what became of the last attempts.
+//
+// The time limit only stops a visit or a wait from starting. Canceling a visit would leave an order
+// partly refunded, and a shorter wait could get a refund paid twice.
 pub fn settle_all(apis: Services, log: Journal, orders: [Id], pace: Pace) -> List<Entry> {
   claim result.size == orders.size and every at, entry in result { entry.order == orders[at] }
   claim every entry in result {
-    any visit(_, _, _, _) returned visited { visited == entry }
+    entry.outcome is :needs_person(:not_reached)
+      or any visit(_, _, _, _) returned visited { visited == entry }
   }
 
-  var entries = tasks.map(orders, max_tasks: pace.jobs, order => visit(apis, log, order, false))
+  var deadline = pace.deadline
+  var entries = tasks.map(orders, max_tasks: pace.jobs, order => {
+    if has_passed(deadline) { not_reached(order) } else { visit(apis, log, order, false) }
+  })
 
   for round in 0..rounds_that_repeat + 1 {
     invariant entries.size == orders.size
       and every at, entry in entries { entry.order == orders[at] }
 
     in_doubt = entries.count(entry => is_in_doubt(entry.outcome))
-    if in_doubt == 0 { break }
+    if in_doubt == 0 or has_passed(deadline) { break }
 
+    paused_at = Clock.monotonic()
     Log.line("makegood: waiting {pace.wait} to check {in_doubt} of the orders again")
     if tasks.sleep(pace.wait) is not :woke { break }
+    deadline += Clock.monotonic() - paused_at
 
     may_repeat = round < rounds_that_repeat
     entries = tasks.map(entries, max_tasks: pace.jobs, entry => {
-      if is_in_doubt(entry.outcome) { visit(apis, log, entry.order, may_repeat) } else { entry }
+      if is_in_doubt(entry.outcome) and not has_passed(deadline) {
+        visit(apis, log, entry.order, may_repeat)
+      } else {
+        entry
+      }
     })
   }
 
   entries
+}
+
+fn has_passed(deadline: MonotonicTime) -> Bool { Clock.monotonic() >= deadline }
+
+fn not_reached(order: Id) -> Entry {
+  Entry { order, outcome: :needs_person(:not_reached), findings: Findings {} }
 }
 
 fn is_in_doubt(outcome: Outcome) -> Bool {
