@@ -56,6 +56,9 @@ There are none.
   Once it has passed, no check or wait begins. A check that has begun sends all of its refunds.
 - An order keeps the entry from its latest check in this run. One that the run never reached needs a
   person, with its refunds unknown, whatever the journal has for it.
-- A service is named on standard error the first time in a run that it gives no response in time.
+- A service is named on standard error the first time in a run that it gives no response in time,
+  to a refund or to the last of a lookup's tries. That includes a connection or a body that hangs.
+- A check that has failed doesn't wait for its other calls, unless one is to the payment service. So
+  if several services hang at once, those that no check failed for may go unnamed.
 - An order that's listed twice counts once. An id or a comment may be indented, by spaces or tabs.
 - A second run is refused while another has the journal.

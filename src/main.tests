@@ -757,6 +757,79 @@ test "an order that's handed over shows all that has gone back, or says that it 
   })
 }
 
+// ## A service that hangs
+
+// Returns the services that standard error says aren't responding, as often as it says so.
+fn named_as_hanging(stderr: Str) -> Text {
+  lines = stderr.lines().filter_map(line => line.strip_suffix(" service isn't responding"))
+  lines.filter_map(line => line.strip_prefix("makegood: the ")).join(" ")
+}
+
+test "a service that hangs is named at once, and once in each run" {
+  with_list(add_orders(3), () => {
+    service = each("restaurant", "courier", "payment")
+    set_peer_behavior(service, each(Behavior { response: :stall }, Behavior { send_duration: 1h }))
+    for _ in 0..2 {
+      process = start_command("{command} --jobs 2")
+      wait(31s)
+      expect named_as_hanging(process.stderr()) == service
+      expect process.wait_for_exit(1h) == 1 and named_as_hanging(process.stderr()) == service
+    }
+  })
+}
+
+test "a refund that hangs is reported before the order's next one has ended" {
+  with_list(add_orders(1), () => {
+    set_refunds(:stall)
+    process = start_command(command)
+    wait(11s)
+    expect named_as_hanging(process.stderr()) == "payment"
+    expect process.wait_for_exit(1h) == 1 and named_as_hanging(process.stderr()) == "payment"
+  })
+}
+
+test "naming one service doesn't stop another from being named" {
+  with_list(add_orders(1), () => {
+    set_peer("courier", :stall)
+    process = start_command(command)
+    wait(40s)
+    set_peer("courier", :ok)
+    set_peer("restaurant", :stall)
+    expect process.wait_for_exit(1h) == 1
+    expect named_as_hanging(process.stderr()) == "courier restaurant"
+  })
+}
+
+test "a service isn't named for any other failure" {
+  with_list(add_orders(1), () => {
+    set_peer("courier", each(:down, :drop, :status(404), :status(408), :status(504)))
+    run = run_command(command)
+    expect run.exit_code == 1 and named_as_hanging(run.stderr) == ""
+  })
+}
+
+test "a service isn't named if it answers when it's asked again" {
+  with_list(add_orders(1), () => {
+    set_peer("courier", :stall)
+    process = start_command(command)
+    wait(5s)
+    set_peer("courier", :ok)
+    expect process.wait_for_exit(1m) == 0 and named_as_hanging(process.stderr()) == ""
+  })
+}
+
+test "when the services hang together, each one that a check fails for is named once" {
+  with_list(add_orders(each(1, 16)), () => {
+    for service in Service.all { set_peer(service.name, :stall) }
+    run = run_command(command)
+    expect run.stdout.contains(no_response)
+    for service in Service.all {
+      times = named_as_hanging(run.stderr).count(service.name)
+      expect times == 1 or (times == 0 and not run.stdout.contains("{service.name} {no_response}"))
+    }
+  })
+}
+
 // ## The time limit
 
 // Adds the orders from A1 up, which each owe 32 pounds to a card and 8 to a voucher, and lists
@@ -795,6 +868,7 @@ test "a hanging service holds the account back only until the time limit, and a 
     run = run_command("{command} --time-limit 5s")
     expect run.exit_code == 1 and 30s <= Clock.now() - start < 32s
     expect since.outgoing_calls("POST").is_empty() and not run.stderr.contains("waiting")
+    expect named_as_hanging(run.stderr) == "courier"
 
     var expected = ""
     for number in 1..=16 {

@@ -115,6 +115,10 @@ fn look_up<T: Json + Owned>(service: Service, api: web.Client, path: Url) -> T {
 }
 
 fn read_reply<T: Json + Owned>(service: Service, reply: web.SendResult) -> T {
+  if is_timeout(reply) and Unresponsive.add(service) {
+    Log.line("makegood: the {service.name} service isn't responding")
+  }
+
   :response(response) = reply else fail Concern.no_answer(service, reply.describe())
   match response.status {
     200..=299 => response.parse_json<T>() catch e {
@@ -124,3 +128,17 @@ fn read_reply<T: Json + Owned>(service: Service, reply: web.SendResult) -> T {
     else => fail Concern.refused(service, response.status)
   }
 }
+
+// A service that hangs may do so as the connection is made, or partway through its response.
+fn is_timeout(reply: web.SendResult) -> Bool {
+  reply is :timed_out | :not_sent(:timed_out) | :truncated(_, :timed_out)
+}
+
+// The services that this run has said aren't responding.
+shared port Unresponsive = ServiceSet { add }
+default Unresponsive = ServiceSet {}
+
+type ServiceSet { services: Set<Service> = Set() }
+
+// Returns true the first time for each service.
+fn ServiceSet.add(edit self, service: Service) -> Bool { @services.add(service) }
