@@ -1004,6 +1004,82 @@ test "with a flaky payment service, an order is only called repaid if it was" {
   })
 }
 
+test "a run that a kill, a bad disk or the time limit stops is finished by the next, with no repeat" {
+  add_evening()
+  with_list("A1\nA2\nA3\n", () => {
+    set_peer("courier", :slow(2s))
+    _ = simulate(() => run_command("{command} --jobs 1 --time-limit 3s"))
+    expect_evening_settles()
+  })
+}
+
+// One run under a time limit, and how the services behave during it.
+data Stint { seconds: u8, jobs: u8, lookup: Lookup, trouble: Trouble }
+type Stints = List<Stint> where it.size <= 3
+
+table Lookup | response: PeerResponse {
+  quick      | :ok
+  slow       | :slow(7s)
+  hanging    | :stall
+}
+
+table Trouble | response: PeerResponse {
+  untroubled  | :ok
+  lost        | :drop
+  late        | :late(29s)
+  unanswered  | :slow(20s)
+}
+
+test "wherever the time limit falls, no refund is repeated early, and the account is true" (
+  stints: Stints,
+) {
+  set_time_limit(120s)
+  with_list(add_orders(3), () => {
+    whole_story = checkpoint()
+    for stint in stints {
+      set_peer("courier", stint.lookup.response, optional: true)
+      for order in ["A1", "A3"] {
+        behavior = Behavior { path: "/orders/{order}/refunds", response: stint.trouble.response }
+        set_peer_behavior("payment", behavior, optional: true)
+      }
+
+      since = checkpoint()
+      options = "--time-limit {stint.seconds % 64 + 1}s --jobs {stint.jobs % 3 + 1}"
+      process = start_command("{command} {options}")
+      code = process.wait_for_exit(1h)
+      account = process.stdout()
+      expect code == if account.contains("needs a person") { 1 } else { 0 }
+      for order in ["A1", "A2", "A3"] {
+        was_checked = since.outgoing_calls("").any(call => call.text.contains(order))
+        expect account.contains(unreached_entry(order)) == not was_checked
+        if account.contains("{order}: repaid") { expect Peers.returned(order) == [3200, 800] }
+      }
+    }
+
+    for service in Service.all { set_peer(service.name, :ok) }
+    expect run_command(command).exit_code == 0
+    wait(5m)  // Any request that's still on its way lands in this time.
+    for order in ["A1", "A2", "A3"] {
+      expect Peers.returned(order) == [3200, 800]
+      expect_repeats_were_checked(whole_story, order)
+    }
+  })
+}
+
+// Each repeat of a refund followed a check that was made a whole wait after its last attempt.
+fn expect_repeats_were_checked(since: Checkpoint, order: Str) {
+  var checked_at = 0, attempted_at = Map<Text, Int>()
+  for call in since.outgoing_calls("").filter(call => call.text.contains("/orders/{order}")) {
+    if call.text.starts_with("GET") {
+      checked_at = call.at
+    } else {
+      key = call.header("idempotency-key")
+      if attempted_at.get(key) is some(earlier) { expect checked_at - earlier >= 45_000 }
+      attempted_at[key] = call.at
+    }
+  }
+}
+
 test "two people can start the same list at once" {
   add_evening()
   with_list("A1\nA2\nA3\n", () => {

@@ -26,8 +26,13 @@ pub data Pace { jobs: Int, wait: Duration, deadline: MonotonicTime }
 pub fn settle_all(apis: Services, log: Journal, orders: [Id], pace: Pace) -> List<Entry> {
   claim result.size == orders.size and every at, entry in result { entry.order == orders[at] }
   claim every entry in result {
-    entry.outcome is :needs_person(:not_reached)
+    (entry.outcome is :needs_person(:not_reached) and entry.findings.payments is none)
       or any visit(_, _, _, _) returned visited { visited == entry }
+  }
+
+  // Whatever the time limit, a visit that may repeat a refund comes after a whole wait.
+  claim before visit(_, _, _, may_repeat) {
+    if may_repeat { last pause(length) returned some(_) and length == pace.wait }
   }
 
   var deadline = pace.deadline
@@ -42,10 +47,9 @@ pub fn settle_all(apis: Services, log: Journal, orders: [Id], pace: Pace) -> Lis
     in_doubt = entries.count(entry => is_in_doubt(entry.outcome))
     if in_doubt == 0 or has_passed(deadline) { break }
 
-    paused_at = Clock.monotonic()
     Log.line("makegood: waiting {pace.wait} to check {in_doubt} of the orders again")
-    if tasks.sleep(pace.wait) is not :woke { break }
-    deadline += Clock.monotonic() - paused_at
+    waited = pause(pace.wait) else break
+    deadline += waited
 
     may_repeat = round < rounds_that_repeat
     entries = tasks.map(entries, max_tasks: pace.jobs, entry => {
@@ -58,6 +62,12 @@ pub fn settle_all(apis: Services, log: Journal, orders: [Id], pace: Pace) -> Lis
   }
 
   entries
+}
+
+// Returns how long it really took, or none if it was cut short.
+fn pause(length: Duration) -> Duration? {
+  start = Clock.monotonic()
+  if tasks.sleep(length) is :woke { Clock.monotonic() - start } else { none }
 }
 
 fn has_passed(deadline: MonotonicTime) -> Bool { Clock.monotonic() >= deadline }
