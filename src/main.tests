@@ -1004,7 +1004,7 @@ test "with a flaky payment service, an order is only called repaid if it was" {
   })
 }
 
-test "a run that a kill, a bad disk or the time limit stops is finished by the next, with no repeat" {
+test "when the time limit stops a run, along with any other fault, each loss is repaid once" {
   add_evening()
   with_list("A1\nA2\nA3\n", () => {
     set_peer("courier", :slow(2s))
