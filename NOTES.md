@@ -1,18 +1,25 @@
 # Notes
 
 ## Open questions
-There are none.
+- Should the evidence list an item that a source reports but that wasn't billed? For now it has only
+  the bill's lines, since a ruling can name no others. The reason names the first such item.
+- Which reason should an entry give if its ruling doesn't fit and another reason stands too? For now
+  a service or a journal that fails comes first. The misfit comes before any reason that a ruling
+  could settle.
 
 ## Rules that must always hold
 1. No customer gets back more than they paid, in whole piasters, by any one way of paying.
 2. No refund is paid twice, even across a restart. An uncertain attempt gets its full wait, and is
    checked, before it's repeated. Reaching the time limit changes none of that.
-3. An order whose sources disagree about delivery goes to a person, and no money is sent for it.
+3. An order whose sources disagree about delivery goes to a person, and gets no money unless a
+   person has ruled on what's missing.
 4. A discount that was earned before the outage is never taken away.
 5. An order is called repaid only when all that the customer lost has gone back, and fine only when
    they lost nothing. One that wasn't checked is never called either.
 6. Every line of the list is blank, a comment, or an order that's in the final account, once.
    Otherwise the run refuses to start.
+7. A ruling never overrides records that alone settle what arrived.
+8. Rules 1 and 2 hold however the rulings change between runs.
 
 ## Other rules
 - Sources disagree when the restaurant's count of what it handed over isn't the courier's count of
@@ -36,15 +43,26 @@ There are none.
 - Otherwise the earlier roundings carry over. Each discount before the last one that names items can
   move the loss either way by a further piaster for each line of the bill, plus one. They can also
   leave a discount worth more than its items, if it makes them almost free.
-- A refund is split in proportion to what's left of each payment. A declined share isn't tried again
-  or moved to another payment. The other shares still go, and the order needs a person.
-- An order needs a person if a service has no record of it, refuses the request or can't be reached,
-  or if the restaurant or the courier hasn't closed it.
-- So does one where cash was collected but nothing was delivered, more was paid than billed, or a
-  payment has already had more back than it paid.
+- An overcharge is allotted to the payments that the ruling names, in the order of their lines, each
+  up to what it paid. What's still owed goes to those allotments first, in that order, each less
+  others' refunds to its payment.
+- The rest of a refund is split in proportion to what's then left of each payment. A declined share
+  isn't tried again or moved to another payment. The other shares still go, and the order needs a
+  person.
+- Unless a person has ruled on what's missing, an order needs one if the restaurant or the courier
+  has no record of it or hasn't closed it, or if cash was collected but nothing was delivered.
+- Unless it's ruled overcharged, so does one where more was paid than billed.
+- Whatever the ruling, so does one where a service refuses the request, can't be reached or answers
+  badly, the payment service has no record, or a payment has already had more back than it paid.
 - So does a bill with no items, an item on two lines, or a discount worth more than it covers.
+- A ruling that says the same as records that settle what arrived fits. One with only `overcharged`
+  lines says nothing about what arrived.
+- A line isn't a ruling if its order or payment isn't a well-formed id, or if its count isn't plain
+  digits. Its words are in lower case, and it can't end in a comment.
 - If the loss or its split changes after refunds have begun, nothing more is sent, and the order
   needs a person. So does one whose file in the journal is damaged, or can't be saved.
+- A ruling that moves an overcharge to another payment changes the split, even of an order that was
+  repaid. But if others have refunded it since, it's repaid once the done refunds cover the loss.
 - Nothing is sent for an order while the payment service leaves out a refund that it had listed or
   accepted, whoever made it. Unless the listed ones cover the loss, the order needs a person.
 - A refund is saved in the journal once the order's other calls have ended. If the run is killed
@@ -60,5 +78,7 @@ There are none.
   to a refund or to the last of a lookup's tries. That includes a connection or a body that hangs.
 - A check that has failed doesn't wait for its other calls, unless one is to the payment service. So
   if several services hang at once, those that no check failed for may go unnamed.
+- With a ruling on what's missing, a source that has no record doesn't fail the check, so the other
+  source is waited for, and has to answer properly.
 - An order that's listed twice counts once. An id or a comment may be indented, by spaces or tabs.
 - A second run is refused while another has the journal.
