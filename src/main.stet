@@ -7,6 +7,7 @@ import system
 import ./account
 import ./journal
 import ./order_list
+import ./rulings
 import ./services
 import ./settle
 
@@ -16,6 +17,7 @@ import ./settle
 data Options {
   orders: cli.File,
   journal: cli.File,
+  rulings: cli.File?,  // what a person has ruled was missing or overcharged, one fact to a line
   jobs: Jobs = 16,  // work on this many orders at once
   wait: Wait = 45s,  // how long an uncertain refund is given to show up, before it's repeated
   time_limit: TimeLimit = 15m,  // start no check or wait after this long, not counting the waits
@@ -52,6 +54,16 @@ fn main() -> u8 {
   }
 
   orders = order_list.parse(list) catch bad {
+    return io.report(could_not_start, "makegood: {system.unquoted_line(bad.describe())}")
+  }
+
+  stated = if options.rulings is some(file) {
+    io.read_text(file.path()) catch e { return io.report(could_not_start, "makegood: {e}") }
+  } else {
+    ""
+  }
+
+  _ = rulings.parse(stated, orders) catch bad {
     return io.report(could_not_start, "makegood: {system.unquoted_line(bad.describe())}")
   }
 

@@ -1224,6 +1224,51 @@ test "a bad line is reported even where the services' settings aren't set" {
   })
 }
 
+test "a bad ruling is reported even where the services' settings aren't set" {
+  (list, stated, complaint) = each(
+    (
+      "A1\nA2\nA3\n",
+      "# Friday night\r\nA1 missing 1 x feteer\r\n\r\n  A1\tmissing  2 x طعمية, large \r\n"
+        + "A2 missing everything\r\nA3 missing nothing\r\nA3 overcharged card-2\r\n"
+        + "A3 overcharged cash-1\r\nA1 missing 0 x koshari\r\n",
+      "line 9 of the rulings isn't a ruling",
+    ),
+    (
+      "A1\n# A2\n",
+      "A1 missing nothing\nA2 missing everything\nA1 refund 50\n",
+      "line 2 of the rulings is for an order that isn't in the list",
+    ),
+    (
+      "A1\nA2\nA3\n",
+      "A1 missing 1 x feteer\nA2 missing 1 x feteer\nA1 overcharged card-1\nA1 missing everything\n",
+      "line 4 of the rulings clashes with an earlier line",
+    ),
+    (
+      "A1\nA2\nA3\n",
+      "A1 overcharged card-2\nA2 overcharged card-2\nA1 missing 1 x koshari\n"
+        + "A1 missing 1 x feteer\nA1 missing 1 x koshari\n",
+      "line 5 of the rulings clashes with an earlier line",
+    ),
+    ("A1\nnot an id\n", "not a ruling\n", "line 2 of the list isn't an order's id"),
+  )
+  scenarios.run(main, autostart: false, files: [("orders", list), ("rulings", stated)], () => {
+    expect run_command("{command} --rulings rulings")
+      == CommandResult { exit_code: 2, stderr: "makegood: {complaint}\n" }
+  })
+}
+
+test "rulings that can't be read stop the run before any call" {
+  with_list(add_orders(1), () => {
+    write_file("folder/file", "")
+    write_file("not-utf8", [u8(0xff), 0xfe])
+    file = each("absent", "folder", "not-utf8")
+    since = checkpoint()
+    run = run_command("{command} --rulings {file}")
+    expect run.exit_code == 2 and run.stdout == "" and run.stderr.contains(file)
+    expect since.outgoing_calls("").is_empty()
+  })
+}
+
 test "a run can't have no time" {
   scenarios.run(main, autostart: false, files: [("orders", "10431\n")], () => {
     run = run_command("{command} --time-limit 0s")

@@ -43,7 +43,7 @@ pub fn parse(text: Str) -> List<Id> {
 }
 
 // A # alone isn't enough, since order numbers are often written as #10432.
-fn has_comment_mark(line: Str) -> Bool {
+pub fn has_comment_mark(line: Str) -> Bool {
   claim result == is_comment(line)
 
   hashes = line.bytes.skip(0, "#")
@@ -59,7 +59,7 @@ spec fn is_comment(line: Str) -> Bool {
 }
 
 // `lines` doesn't split at a bare CR, which would let a comment run on over the ids after it.
-fn split_lines(text: Str) -> List<Text> {
+pub fn split_lines(text: Str) -> List<Text> {
   text.replace("\r\n", "\n").replace("\r", "\n").lines().map(line => copy line)
 }
 

@@ -1,0 +1,91 @@
+// Reads the file in which a person states the facts that an order's records leave open.
+import ./order_list
+import ./records { Id }
+
+pub type Count = Int where 1 <= it <= 1_000_000
+
+// Whatever `items` leaves out arrived.
+pub type Missing = everything | nothing | items(Map<Text, Count>)
+
+// All the lines for one order. The payments in `overcharged` are in the order of their lines.
+pub data Ruling { missing: Missing? = none, overcharged: Set<Id> = Set() }
+
+pub type Rulings = Map<Id, Ruling>
+
+pub table Mistake | message: Str {
+  malformed       | "isn't a ruling"
+  unlisted        | "is for an order that isn't in the list"
+  clash           | "clashes with an earlier line"
+}
+
+pub data BadLine { number: Int, mistake: Mistake }
+
+pub fn BadLine.describe(self) -> Text { "line {@number} of the rulings {@mistake.message}" }
+
+// What one line says about its order.
+type Fact = everything | nothing | item(Text, Count) | overcharged(Id)
+
+// Fails at the first bad line.
+pub fn parse(text: Str, orders: [Id]) -> Rulings {
+  listed = Set.of(orders)
+  var rulings = Rulings()
+  for index, line in order_list.split_lines(text) {
+    if line.trim().is_empty() or order_list.has_comment_mark(line.trim_start()) { continue }
+
+    number = index + 1
+    (order, fact) = parse_line(line.trim()) else fail BadLine { number, mistake: :malformed }
+    if not listed.has(order) { fail BadLine { number, mistake: :unlisted } }
+
+    edit ruling = rulings.get_or_insert(order, Ruling {})
+    if not ruling.add(fact) { fail BadLine { number, mistake: :clash } }
+  }
+
+  rulings
+}
+
+fn parse_line(line: Str) -> (Id, Fact)? {
+  (order, after_order) = first_word(line)
+  fact: Fact = match first_word(after_order) {
+    ("missing", "everything") => :everything
+    ("missing", "nothing") => :nothing
+    ("missing", rest) => try parse_item(rest)
+    ("overcharged", payment) => :overcharged(try Id.of(payment))
+    else => return none
+  }
+
+  (try Id.of(order), fact)
+}
+
+// Reads "2 x koshari, large". The spaces inside an item's name are kept as they are.
+fn parse_item(text: Str) -> Fact? {
+  (digits, after_count) = first_word(text)
+  (times, item) = first_word(after_count)
+  if times != "x" or item.is_empty() { return none }
+
+  :item(item, try Count.of(try digits.parse_digits(10)))
+}
+
+const separators = ascii_set(" \t")
+
+// Returns the first word, and the rest of the text from the second on.
+fn first_word(text: Str) -> (Str, Str) {
+  end = text.find_in(separators) else text.size
+  (text[..end], text[text.bytes.skip(end, separators)..])
+}
+
+// Returns false if the fact clashes with one that the ruling already has.
+fn Ruling.add(edit self, fact: Fact) -> Bool {
+  match fact {
+    :overcharged(payment) => @overcharged.add(payment)
+    :everything => replace(edit @missing, :everything) is none
+    :nothing => replace(edit @missing, :nothing) is none
+    :item(item, count) => {
+      if @missing is none { @missing = :items(Map()) }
+      some(:items(counts)) = edit @missing else return false
+      if counts.has(item) { return false }
+
+      counts[item] = count
+      true
+    }
+  }
+}
