@@ -1,7 +1,10 @@
 // Compares what the sources say about a delivery, to find out which items arrived.
-import ./concern { Concern, ItemHistory }
+import ./concern { Concern, ItemHistory, Service }
 import ./money { Piasters }
 import ./records { Counts, Line, Quantity, Ticket, Trip }
+
+// What the restaurant and the courier answered. One's counts are no use without the other's.
+pub type Sources = both(Ticket, Trip) | no_record(Service)
 
 // A line of the bill, with how many of its items reached the customer and how many didn't.
 pub data Tally { item: Text, unit_price: Piasters, arrived: Quantity, missing: Quantity }
@@ -17,6 +20,18 @@ pub spec fn sources_agree(lines: [Line], ticket: Ticket, trip: Trip) -> Bool {
     and all_ordered(ticket.handed_over, lines)
     and all_ordered(trip.picked_up, lines)
     and all_ordered(trip.delivered, lines)
+}
+
+// Both sources have a record of the order and have closed it, and they agree.
+pub spec fn is_agreed(lines: [Line], sources: Sources) -> Bool {
+  sources is :both(ticket, trip)
+    and ticket.is_closed
+    and trip.is_closed
+    and sources_agree(lines, ticket, trip)
+}
+
+pub spec fn delivered(line: Line, sources: Sources) -> Int {
+  if sources is :both(_, trip) { trip.delivered.get(line.item) else 0 } else { 0 }
 }
 
 spec fn all_ordered(counts: Counts, lines: [Line]) -> Bool {

@@ -1,11 +1,11 @@
 // The three services, as they behave on a good day. Tests add the failures.
 import json
 import server/scenarios { FakeResponse, PeerRequest, Peers }
-import ./loss { Evidence }
 import ./records { Refund, RefundStatus, Statement }
+import ./samples { Order }
 
 pub shared type FakeServices {
-  pub orders: Map<Text, Evidence> = Map(),
+  pub orders: Map<Text, Order> = Map(),
   pub card_refund_status: RefundStatus = :done,
   // Replaces the body of the reply to a refund. The refund is still made as it was asked for.
   pub refund_reply: Text? = none,
@@ -68,7 +68,7 @@ pub fn FakeServices.returned(self, id: Str) -> List<Int> {
   })
 }
 
-pub fn FakeServices.add(edit self, id: Str, take order: Evidence) {
+pub fn FakeServices.add(edit self, id: Str, take order: Order) {
   order.statement.order = id
   @orders[id] = order
 }

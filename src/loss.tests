@@ -1,46 +1,48 @@
 import big { Integer }
 import ./records { Discount, Line }
-import ./samples { dinner, paid_by }
+import ./samples { Order, dinner, paid_by }
+
+fn loss_on(order: Order) -> Loss { assess(order.evidence()) }
 
 test "a customer loses what the missing items cost after the discount" {
   card = [paid_by(:card, 13_500)]
-  expect assess(dinner(2, 1, card)) == Loss { amount: 0, missing: [] }
-  expect assess(dinner(2, 0, card)).amount == 4000
-  expect assess(dinner(1, 0, card)).amount == 8000
-  expect assess(dinner(2, 0, card)).missing.map(tally => tally.item) == ["feteer"]
+  expect loss_on(dinner(2, 1, card)) == Loss { amount: 0, missing: [] }
+  expect loss_on(dinner(2, 0, card)).amount == 4000
+  expect loss_on(dinner(1, 0, card)).amount == 8000
+  expect loss_on(dinner(2, 0, card)).missing.map(tally => tally.item) == ["feteer"]
 }
 
 test "the delivery fee is lost too if nothing arrived" {
-  expect assess(dinner(0, 0, [paid_by(:card, 13_500)])).amount == 13_500
+  expect loss_on(dinner(0, 0, [paid_by(:card, 13_500)])).amount == 13_500
 }
 
 test "money that was never collected wasn't lost" {
-  expect assess(dinner(0, 0, [])).amount == 0
-  expect assess(dinner(0, 0, [paid_by(:voucher, 2000), paid_by(:cash, 0)])).amount == 2000
-  expect assess(dinner(2, 0, [paid_by(:cash, 9500)])).amount == 0
-  expect assess(dinner(2, 0, [paid_by(:cash, 10_000)])).amount == 500
-  expect assess(dinner(2, 1, [paid_by(:cash, 5000)])).amount == 0
+  expect loss_on(dinner(0, 0, [])).amount == 0
+  expect loss_on(dinner(0, 0, [paid_by(:voucher, 2000), paid_by(:cash, 0)])).amount == 2000
+  expect loss_on(dinner(2, 0, [paid_by(:cash, 9500)])).amount == 0
+  expect loss_on(dinner(2, 0, [paid_by(:cash, 10_000)])).amount == 500
+  expect loss_on(dinner(2, 1, [paid_by(:cash, 5000)])).amount == 0
 }
 
 test "cash at the door contradicts a courier who delivered nothing" {
-  expect assess(dinner(0, 0, [paid_by(:cash, 13_500)])) fails Concern.cash_without_delivery
+  expect loss_on(dinner(0, 0, [paid_by(:cash, 13_500)])) fails Concern.cash_without_delivery
 }
 
 test "a payment above the bill needs a person" {
-  expect assess(dinner(2, 1, [paid_by(:card, 13_501)])) fails Concern.overpaid(13_501, 13_500)
+  expect loss_on(dinner(2, 1, [paid_by(:card, 13_501)])) fails Concern.overpaid(13_501, 13_500)
 }
 
 test "a bill with no items needs a person" {
-  var evidence = dinner(0, 0, [paid_by(:card, 1500)])
-  evidence.statement.lines.clear()
-  evidence.statement.discounts.clear()
-  expect assess(evidence) fails Concern.empty_bill
+  var order = dinner(0, 0, [paid_by(:card, 1500)])
+  order.statement.lines.clear()
+  order.statement.discounts.clear()
+  expect loss_on(order) fails Concern.empty_bill
 }
 
 test "a loss above the largest amount needs a person" {
-  var evidence = dinner(0, 0, [paid_by(:card, 1_000_000_000), paid_by(:voucher, 1)])
-  evidence.statement.delivery_fee = 1_000_000_000
-  expect assess(evidence) fails Concern.bill_too_large
+  var order = dinner(0, 0, [paid_by(:card, 1_000_000_000), paid_by(:voucher, 1)])
+  order.statement.delivery_fee = 1_000_000_000
+  expect loss_on(order) fails Concern.bill_too_large
 }
 
 data Dish { price: u16, arrived: u8, missing: u8 }
@@ -50,38 +52,38 @@ test "nobody ends up paying more for what arrived than its discounted price" (
   dishes: List<Dish>,
   percents_off: [u8; 2],
 ) {
-  var evidence = dinner(0, 0, [])
-  evidence.statement.lines.clear()
+  var order = dinner(0, 0, [])
+  order.statement.lines.clear()
   var menu_total = 0, menu_arrived = 0
   for index, dish in dishes {
     item = "dish {index}"
     quantity = Int(dish.arrived % 4) + Int(dish.missing % 4)
-    evidence.statement.lines.push(Line { item, quantity, unit_price: dish.price })
-    evidence.ticket.handed_over[item] = quantity
-    evidence.trip.picked_up[item] = quantity
-    evidence.trip.delivered[item] = dish.arrived % 4
+    order.statement.lines.push(Line { item, quantity, unit_price: dish.price })
+    order.ticket.handed_over[item] = quantity
+    order.trip.picked_up[item] = quantity
+    order.trip.delivered[item] = dish.arrived % 4
     menu_total += quantity * dish.price
     menu_arrived += Int(dish.arrived % 4) * dish.price
   }
 
   var paid = menu_total
-  evidence.statement.discounts.clear()
+  order.statement.discounts.clear()
   for percent in percents_off {
     amount = paid * Int(percent % 101) / 100
-    evidence.statement.discounts.push(Discount { code: "OFF", amount, items: none })
+    order.statement.discounts.push(Discount { code: "OFF", amount, items: none })
     paid -= amount
   }
 
-  evidence.statement.delivery_fee = 0
-  evidence.statement.payments = [paid_by(:card, paid)]
+  order.statement.delivery_fee = 0
+  order.statement.payments = [paid_by(:card, paid)]
 
-  if evidence.statement.lines.all(line => line.quantity == 0) {
-    expect assess(evidence) fails Concern.empty_bill
+  if order.statement.lines.all(line => line.quantity == 0) {
+    expect loss_on(order) fails Concern.empty_bill
     return
   }
 
   // Rounding can give the customer up to a piaster for each discount, but never costs them one.
-  kept = paid - assess(evidence).amount
+  kept = paid - loss_on(order).amount
   expect kept * menu_total <= menu_arrived * paid <= (kept + 2) * menu_total
 }
 
@@ -90,23 +92,23 @@ test "nobody ends up paying more for what arrived than its discounted price" (
 fn dish_names(positions: [Int]) -> List<Text> { positions.map(at => "dish {at}") }
 
 // An order of these dishes, with a fee of 47 piasters, that was paid in full.
-fn order_of(dishes: [Dish], discounts: [Discount]) -> Evidence {
-  var evidence = dinner(0, 0, []), bill = 47
-  evidence.statement.lines.clear()
+fn order_of(dishes: [Dish], discounts: [Discount]) -> Order {
+  var order = dinner(0, 0, []), bill = 47
+  order.statement.lines.clear()
   for at, dish in dishes {
     item = "dish {at}"
     quantity = Int(dish.arrived) + dish.missing
-    evidence.statement.lines.push(Line { item, quantity, unit_price: dish.price })
-    evidence.ticket.handed_over[item] = quantity
-    evidence.trip.picked_up[item] = quantity
-    evidence.trip.delivered[item] = dish.arrived
+    order.statement.lines.push(Line { item, quantity, unit_price: dish.price })
+    order.ticket.handed_over[item] = quantity
+    order.trip.picked_up[item] = quantity
+    order.trip.delivered[item] = dish.arrived
     bill += quantity * dish.price
   }
 
-  evidence.statement.discounts = discounts
-  evidence.statement.delivery_fee = 47
-  evidence.statement.payments = [paid_by(:card, bill - discounts.sum(discount => discount.amount))]
-  evidence
+  order.statement.discounts = discounts
+  order.statement.delivery_fee = 47
+  order.statement.payments = [paid_by(:card, bill - discounts.sum(discount => discount.amount))]
+  order
 }
 
 // Takes `first` off the whole order, and then `second` off the dishes at these positions.
@@ -123,22 +125,22 @@ test "the loss can be part of a piaster below the exact one" {
     Dish { price: 32, arrived: 1, missing: 0 },
     Dish { price: 146, arrived: 1, missing: 6 },
   ]
-  evidence = order_of(dishes, two_discounts(590, 383, [2]))
-  expect evidence.statement.payments[0].amount == 255
-  expect assess(evidence).amount == 110  // It's 110.09 with no rounding.
+  order = order_of(dishes, two_discounts(590, 383, [2]))
+  expect order.statement.payments[0].amount == 255
+  expect loss_on(order).amount == 110  // It's 110.09 with no rounding.
 }
 
 test "on a long bill, it can be a whole piaster below" {
   dishes =
     List.filled_by(12, at => Dish { price: 1000, arrived: u8(1 - at % 2), missing: u8(at % 2) })
-  evidence = order_of(dishes, two_discounts(2500, 3900, [1, 3, 4, 7, 10]))
-  expect assess(evidence).amount == 2409  // It's 2410 with no rounding.
+  order = order_of(dishes, two_discounts(2500, 3900, [1, 3, 4, 7, 10]))
+  expect loss_on(order).amount == 2409  // It's 2410 with no rounding.
 }
 
 test "a discount that rounding has left too little to cover needs a person" {
   // The two dishes would cost 1999 with no rounding, but each was given one of the odd piasters.
   dishes = List.filled(4, Dish { price: 1000, arrived: 1, missing: 0 })
-  expect assess(order_of(dishes, two_discounts(2, 1999, [1, 3]))) fails Concern.discount_too_large(
+  expect loss_on(order_of(dishes, two_discounts(2, 1999, [1, 3]))) fails Concern.discount_too_large(
     "SOME"
   )
 }
@@ -214,7 +216,7 @@ test "the loss is within its rounding limits of the exact one, whatever the disc
     }
   }
 
-  lost = assess(order_of(dishes, discounts)) catch reason {
+  lost = loss_on(order_of(dishes, discounts)) catch reason {
     expect reason is :discount_too_large(_) and may_be_too_large
     return
   }

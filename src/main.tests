@@ -6,10 +6,9 @@ import server/scenarios {
   run_command, set_peer, set_peer_behavior, start_command, wait, write_file,
 }
 import ./fakes { FakeServices }
-import ./loss
 import ./concern { Service }
 import ./records { Discount, Line, Refund, RefundStatus }
-import ./samples { dinner, paid_by }
+import ./samples { Order, dinner, paid_by }
 
 with scenarios
 with Peers = FakeServices {}
@@ -162,7 +161,7 @@ test "the services are asked at once, about several orders at once" {
 
 // The feteer never arrived, so 40 pounds are owed: 24 to the card, 12 as credit and 4 to the
 // voucher.
-fn short_dinner() -> loss.Evidence {
+fn short_dinner() -> Order {
   dinner(2, 0, [paid_by(:card, 8100), paid_by(:cash, 4050), paid_by(:voucher, 1350)])
 }
 
@@ -253,7 +252,7 @@ test "a record in the journal that can't be read isn't taken for no record" {
 
 // ## Uncertain refunds
 
-fn card_dinner() -> loss.Evidence { dinner(2, 0, [paid_by(:card, 13_500)]) }
+fn card_dinner() -> Order { dinner(2, 0, [paid_by(:card, 13_500)]) }
 
 fn set_refunds(response: PeerResponse) {
   set_peer_behavior("payment", Behavior { path: "/orders/A1/refunds", response })
@@ -495,7 +494,7 @@ test "a service that comes back during the run is asked again" {
 
 // ## Refunds that the service stops listing
 
-fn card_dinner_with(refund: Refund) -> loss.Evidence {
+fn card_dinner_with(refund: Refund) -> Order {
   var order = card_dinner()
   order.statement.payments[0].refunds.push(refund)
   order
@@ -1107,7 +1106,7 @@ test "a second run is refused while the first has the journal" {
 
 // One of each dish, of which the even ones arrived. It has `first` off the whole order, and then
 // `second` off the dishes at these positions. A voucher and a card paid for it.
-fn banquet(prices: [Int], first: Int, second: Int, positions: [Int]) -> loss.Evidence {
+fn banquet(prices: [Int], first: Int, second: Int, positions: [Int]) -> Order {
   bill = prices.sum() - first - second + 1500
   var order = dinner(0, 0, [paid_by(:card, bill - 1000), paid_by(:voucher, 1000)])
   order.statement.lines.clear()

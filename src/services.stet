@@ -3,6 +3,7 @@ import json { Json }
 import tasks
 import web
 import ./concern { Concern, Service }
+import ./delivery { Sources }
 import ./loss { Evidence }
 import ./money { Piasters }
 import ./records { Id, Payment, Refund, Statement, Ticket, Trip }
@@ -44,12 +45,12 @@ pub fn Services.gather(self, order: Id) -> Reading {
 
   (counts, statement) = tasks.all(() => @item_counts(order), () => @statement(order))
   match counts {
-    :answered(ticket, trip) => :whole(Evidence { ticket, trip, statement })
+    :answered(sources) => :whole(Evidence { sources, statement })
     :unanswered(reason) => :statement_only(statement, reason)
   }
 }
 
-type ItemCounts = answered(Ticket, Trip) | unanswered(Concern)
+type ItemCounts = answered(Sources) | unanswered(Concern)
 
 // Returns its failure, which would otherwise cancel the call to the payment service.
 fn Services.item_counts(self, order: Id) -> ItemCounts {
@@ -57,10 +58,11 @@ fn Services.item_counts(self, order: Id) -> ItemCounts {
     () => look_up<Ticket>(:restaurant, @restaurant, "/tickets/{order}"),
     () => look_up<Trip>(:courier, @courier, "/trips/{order}"),
   ) catch reason {
+    if reason is :unknown_order(service) { return :answered(:no_record(service)) }
     return :unanswered(reason)
   }
 
-  :answered(ticket, trip)
+  :answered(:both(ticket, trip))
 }
 
 fn Services.statement(self, order: Id) -> Statement {

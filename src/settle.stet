@@ -109,7 +109,7 @@ fn make_good(
       and any Services.gather(_, asked) returned reading {
         asked == order
           and reading is :whole(evidence)
-          and delivery.sources_agree(evidence.statement.lines, evidence.ticket, evidence.trip)
+          and delivery.is_agreed(evidence.statement.lines, evidence.sources)
           and refunds.is_safe(share, evidence.statement.payments)
       }
   }
@@ -183,7 +183,7 @@ fn make_good(
     any Services.gather(_, asked) returned reading {
       asked == order
         and reading is :whole(evidence)
-        and delivery.sources_agree(evidence.statement.lines, evidence.ticket, evidence.trip)
+        and delivery.is_agreed(evidence.statement.lines, evidence.sources)
         and loss.assess(evidence) returns lost
         and findings.loss == lost
         and evidence.statement.payments.sum(payment => refunds.completed(payment)) + done_by_reply()
