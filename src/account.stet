@@ -1,7 +1,8 @@
 // The final account, which the support lead reads.
 import printf
 import ./concern { Concern }
-import ./loss { Loss }
+import ./delivery
+import ./loss { Evidence, Loss }
 import ./money { in_pounds }
 import ./records { Id, Method, Payment, RefundStatus }
 import ./refunds { Plan }
@@ -12,6 +13,7 @@ pub type Outcome = fine | repaid | needs_person(Concern)
 // As much as was found out about an order, so that a person who takes it over needn't start again.
 pub data Findings {
   loss: Loss? = none,
+  evidence: Evidence? = none,       // only kept if a person has to rule on it
   payments: List<Payment>? = none,  // none if they couldn't be read
   plan: Plan? = none,
   seen: List<Sighting> = [],  // the refunds that the journal knows of
@@ -36,6 +38,8 @@ fn Entry.lines(self) -> List<Text> {
     lines.push("  lost {in_pounds(lost.amount)}, for {items}")
   }
 
+  if @findings.evidence is some(evidence) { lines.append(evidence_lines(evidence)) }
+
   payments = @findings.payments else []
   for payment in payments {
     for refund in payment.refunds {
@@ -55,6 +59,22 @@ fn Entry.lines(self) -> List<Text> {
   }
 
   lines
+}
+
+fn evidence_lines(evidence: Evidence) -> List<Text> {
+  billed = evidence.statement.lines.map(line => {
+    counts = match evidence.sources {
+      :both(ticket, trip) =>
+        ": {delivery.history_of(line.item, line.quantity, ticket, trip).counts()}"
+      :no_record(_) => ""
+    }
+
+    "  billed {line.quantity} x {line.item}{counts}"
+  })
+
+  billed + evidence.statement.payments.map(
+    payment => "  paid {in_pounds(payment.amount)} by {payment.method.name} ({payment.id})"
+  )
 }
 
 // Returns the refunds that were begun or seen, and that these payments don't list.

@@ -27,6 +27,14 @@ pub type Concern =
 // What each source says about one item.
 pub data ItemHistory { item: Text, ordered: Int, handed_over: Int, picked_up: Int, delivered: Int }
 
+pub fn Concern.calls_for_a_ruling(self) -> Bool {
+  match self {
+    :unknown_order(service) => service is not :payment
+    :still_open | :disagreement(_) | :cash_without_delivery | :overpaid(_, _) => true
+    else => false
+  }
+}
+
 // Words a concern for the person who has to deal with it.
 pub fn Concern.describe(self) -> Text {
   match self {
@@ -34,7 +42,8 @@ pub fn Concern.describe(self) -> Text {
     :refused(service, status) => "the {service.name} service refused a request, with {status}"
     :unknown_order(service) => "the {service.name} service has no record of the order"
     :still_open => "the restaurant or the courier hasn't closed the order"
-    :disagreement(history) => "the sources disagree about {history.item}: {history.counts()}"
+    :disagreement(history) =>
+      "the sources disagree about {history.item}: {history.ordered} ordered, {history.counts()}"
     :cash_without_delivery => "cash was collected at the door, but the courier delivered nothing"
     :item_billed_twice(item) => "the bill has more than one line for {item}"
     :empty_bill => "the bill has no items"
@@ -52,6 +61,6 @@ pub fn Concern.describe(self) -> Text {
   }
 }
 
-fn ItemHistory.counts(self) -> Text {
-  "{@ordered} ordered, {@handed_over} handed over, {@picked_up} picked up, {@delivered} delivered"
+pub fn ItemHistory.counts(self) -> Text {
+  "{@handed_over} handed over, {@picked_up} picked up, {@delivered} delivered"
 }

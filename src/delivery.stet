@@ -118,7 +118,7 @@ fn unbilled_item(counts: Counts, billed: Set<Text>) -> Text? {
   none
 }
 
-fn history_of(item: Str, ordered: Quantity, ticket: Ticket, trip: Trip) -> ItemHistory {
+pub fn history_of(item: Str, ordered: Quantity, ticket: Ticket, trip: Trip) -> ItemHistory {
   ItemHistory {
     item,
     ordered,

@@ -49,7 +49,7 @@ test "an order whose sources disagree goes to a person, and so does an unknown o
     expect run.stdout.lines()[0]
       == "A1: needs a person: the sources disagree about feteer: "
         + "1 ordered, 1 handed over, 0 picked up, 0 delivered"
-    expect run.stdout.lines()[1].ends_with("service has no record of the order")
+    expect run.stdout.lines()[4].ends_with("service has no record of the order")
   })
 }
 
@@ -753,6 +753,91 @@ test "an order that's handed over shows all that has gone back, or says that it 
       expect is_unknown or total_mentioned(account) >= total_back(ledger)
       if is_unknown { expect is_damaged or shift.down is some(:payment) }
     }
+  })
+}
+
+// ## The evidence for a ruling
+
+// README.md's order. The feteer never arrived.
+fn readme_dinner() -> Order {
+  dinner(2, 0, [paid_by(:card, 10_800), paid_by(:voucher, 2700)])
+}
+
+// The restaurant says that it handed the feteer over.
+fn disputed_dinner() -> Order {
+  var order = readme_dinner()
+  order.ticket.handed_over["feteer"] = 1
+  order
+}
+
+// Returns the entry in an account of one order.
+fn entry_in(run: CommandResult) -> Text {
+  lines = run.stdout.lines()
+  expect lines.last()?.starts_with("1 order: ") == true
+  lines[..lines.size - 1].join("\n")
+}
+
+test "the evidence comes before the refunds, with items by name and payments by id" {
+  var order = disputed_dinner()
+  order.trip.delivered["koshari"] = 1
+  order.statement.payments = [paid_by(:voucher, 2700), paid_by(:cash, 800), paid_by(:card, 10_000)]
+  order.statement.payments[2].refunds.push(Refund { key: none, amount: 500, status: :done })
+  Peers.add("A1", order)
+  with_list("A1\n", () => {
+    expect entry_in(run_command(command)) == """
+      A1: needs a person: the sources disagree about feteer: 1 ordered, 1 handed over, 0 picked up, 0 delivered
+        billed 1 x feteer: 1 handed over, 0 picked up, 0 delivered
+        billed 2 x koshari: 2 handed over, 2 picked up, 1 delivered
+        paid 100.00 EGP by card (card-1)
+        paid 8.00 EGP by cash (cash-1)
+        paid 27.00 EGP by voucher (voucher-1)
+        returned 5.00 EGP to the card (card-1)
+      """
+  })
+}
+
+test "the evidence has no counts if a source has no record, and doesn't wait for the other" {
+  Peers.add("A1", readme_dinner())
+  (unaware, other) = each(("restaurant", "courier"), ("courier", "restaurant"))
+  with_list("A1\n", () => {
+    set_peer(unaware, :status(404))
+    set_peer(other, each(:ok, :stall), optional: true)
+    start = Clock.now()
+    expect entry_in(run_command(command)) == """
+      A1: needs a person: the {unaware} service has no record of the order
+        billed 1 x feteer
+        billed 2 x koshari
+        paid 108.00 EGP by card (card-1)
+        paid 27.00 EGP by voucher (voucher-1)
+      """
+    expect Clock.now() - start < 5s
+  })
+}
+
+test "the evidence is shown just for the reasons that a ruling could settle" {
+  var order = readme_dinner()
+  (reason, is_shown) = each(
+    ("hasn't closed", true),
+    ("cash was collected", true),
+    ("was paid for a bill", true),
+    ("more than one line", false),
+    ("is worth more", false),
+    ("payment service has no record", false),
+  )
+  match reason {
+    "hasn't closed" => order.trip.is_closed = false
+    "cash was collected" => order = dinner(0, 0, [paid_by(:cash, 13_500)])
+    "was paid for a bill" => order.statement.payments[0].amount += 1
+    "more than one line" => order.statement.lines.push(order.statement.lines[0])
+    "is worth more" => order.statement.discounts[0].amount = 15_001
+    else => order.statement.order = "A2"
+  }
+
+  Peers.orders["A1"] = order
+  with_list("A1\n", () => {
+    account = run_command(command).stdout
+    expect account.contains(reason)
+    expect account.contains("\n  billed ") == is_shown and account.contains("\n  paid ") == is_shown
   })
 }
 

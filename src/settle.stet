@@ -208,7 +208,11 @@ fn make_good(
     :statement_only(_, reason) => fail reason
   }
 
-  lost = loss.assess(evidence)
+  lost = loss.assess(evidence) catch reason {
+    if reason.calls_for_a_ruling() { findings.evidence = evidence }
+    fail reason
+  }
+
   findings.loss = lost
 
   :send(plan, unsent) = refunds.next_step(lost.amount, payments, record.plan)
