@@ -12,6 +12,7 @@ pub type Outcome = fine | repaid | needs_person(Concern)
 
 // As much as was found out about an order, so that a person who takes it over needn't start again.
 pub data Findings {
+  has_ruling: Bool = false,
   loss: Loss? = none,
   evidence: Evidence? = none,       // only kept if a person has to rule on it
   payments: List<Payment>? = none,  // none if they couldn't be read
@@ -33,6 +34,8 @@ pub fn render(entries: [Entry]) -> Text {
 
 fn Entry.lines(self) -> List<Text> {
   var lines: List<Text> = ["{@order}: {@outcome.describe()}"]
+  if @findings.has_ruling and @outcome is :fine | :repaid { lines.push("  on a person's ruling") }
+
   if @findings.loss is some(lost) and lost.amount > 0 {
     items = lost.missing.map(tally => "{tally.missing} x {tally.item}").join(", ")
     lines.push("  lost {in_pounds(lost.amount)}, for {items}")

@@ -15,6 +15,7 @@ pub type Concern =
   | bill_too_large
   | discount_too_large(code: Text)
   | overpaid(paid: Int, billed: Int)
+  | ruling_misfit(Misfit)
   | over_refunded(payment: Text)
   | records_changed
   | refund_declined(payment: Text)
@@ -24,6 +25,12 @@ pub type Concern =
   | journal_failed(why: Text)
   | not_reached
 
+// Why a ruling doesn't fit its order.
+pub type Misfit =
+  | unbilled_item(item: Text)
+  | more_than_billed(item: Text, billed: Int)
+  | against_records(item: Text, delivered: Int)
+
 // What each source says about one item.
 pub data ItemHistory { item: Text, ordered: Int, handed_over: Int, picked_up: Int, delivered: Int }
 
@@ -31,6 +38,7 @@ pub fn Concern.calls_for_a_ruling(self) -> Bool {
   match self {
     :unknown_order(service) => service is not :payment
     :still_open | :disagreement(_) | :cash_without_delivery | :overpaid(_, _) => true
+    :ruling_misfit(_) => true
     else => false
   }
 }
@@ -50,6 +58,7 @@ pub fn Concern.describe(self) -> Text {
     :bill_too_large => "the bill is too large to be real"
     :discount_too_large(code) => "the discount {code} is worth more than the items that it covers"
     :overpaid(paid, billed) => "{in_pounds(paid)} was paid for a bill of {in_pounds(billed)}"
+    :ruling_misfit(misfit) => "the ruling doesn't fit: {misfit.describe()}"
     :over_refunded(payment) => "the refunds of {payment} already add up to more than it paid"
     :records_changed => "the records have changed since refunds began"
     :refund_declined(payment) => "the refund to {payment} was declined"
@@ -58,6 +67,14 @@ pub fn Concern.describe(self) -> Text {
     :refund_vanished => "the payment service no longer lists a refund that it had accepted"
     :journal_failed(why) => "the journal can't be used: {why}"
     :not_reached => "the run reached its time limit before checking this order"
+  }
+}
+
+fn Misfit.describe(self) -> Text {
+  match self {
+    :unbilled_item(item) => "the bill has no {item}"
+    :more_than_billed(item, billed) => "the bill has only {billed} x {item}"
+    :against_records(item, delivered) => "the records agree on {item}: {delivered} delivered"
   }
 }
 

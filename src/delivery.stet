@@ -2,6 +2,7 @@
 import ./concern { Concern, ItemHistory, Service }
 import ./money { Piasters }
 import ./records { Counts, Line, Quantity, Ticket, Trip }
+import ./rulings { Missing }
 
 // What the restaurant and the courier answered. One's counts are no use without the other's.
 pub type Sources = both(Ticket, Trip) | no_record(Service)
@@ -32,6 +33,11 @@ pub spec fn is_agreed(lines: [Line], sources: Sources) -> Bool {
 
 pub spec fn delivered(line: Line, sources: Sources) -> Int {
   if sources is :both(_, trip) { trip.delivered.get(line.item) else 0 } else { 0 }
+}
+
+pub spec fn ruled_missing(line: Line, ruled: Missing) -> Int {
+  if ruled is :everything { return line.quantity }
+  if ruled is :items(counts) and counts.get(line.item) is some(count) { count } else { 0 }
 }
 
 spec fn all_ordered(counts: Counts, lines: [Line]) -> Bool {
@@ -77,6 +83,34 @@ pub fn reconcile(lines: [Line], ticket: Ticket, trip: Trip) -> List<Tally> {
       arrived: history.delivered,
       missing: line.quantity - history.delivered,
     })
+  }
+
+  tallies
+}
+
+// Returns a tally for each line by a person's word, or fails if that doesn't fit the bill.
+pub fn as_ruled(lines: [Line], ruled: Missing) -> List<Tally> {
+  billed = billed_items(lines)
+  if ruled is :items(counts) {
+    for item, _ in counts {
+      if not billed.has(item) { fail Concern.ruling_misfit(:unbilled_item(item)) }
+    }
+  }
+
+  var tallies = List<Tally>()
+  for line in lines {
+    missing: Quantity = match ruled {
+      :everything => line.quantity
+      :nothing => 0
+      :items(counts) => counts.get(line.item) else 0
+    }
+
+    if missing > line.quantity {
+      fail Concern.ruling_misfit(:more_than_billed(line.item, line.quantity))
+    }
+
+    arrived = line.quantity - missing
+    tallies.push(Tally { item: line.item, unit_price: line.unit_price, arrived, missing })
   }
 
   tallies

@@ -4,7 +4,8 @@ import ./delivery { Sources, Tally }
 import ./discount_rule
 import ./money { Piasters }
 import ./pricing
-import ./records { Statement }
+import ./records { Line, Statement }
+import ./rulings { Missing, Ruling }
 
 // All that the three services say about one order.
 pub data Evidence { sources: Sources, statement: Statement }
@@ -12,32 +13,32 @@ pub data Evidence { sources: Sources, statement: Statement }
 // `missing` has the lines that didn't arrive in full.
 pub data Loss { amount: Piasters, missing: List<Tally> }
 
-// Fails with a Concern if the evidence doesn't settle what was lost.
-pub fn assess(evidence: Evidence) -> Loss {
+// Fails with a Concern if the evidence and the ruling don't settle what was lost.
+pub fn assess(evidence: Evidence, ruling: Ruling) -> Loss {
   spec statement = evidence.statement
   spec paid_in_all = statement.payments.sum(payment => payment.amount)
 
-  claim if succeeds { delivery.is_agreed(statement.lines, evidence.sources) }
+  // Sources that disagree need a person's word on what's missing.
+  claim if succeeds {
+    delivery.is_agreed(statement.lines, evidence.sources) or ruling.missing is not none
+  }
 
   claim if succeeds { result.amount <= paid_in_all }
 
   // A customer who got everything has lost nothing.
-  claim if succeeds and every line in statement.lines {
-    delivery.delivered(line, evidence.sources) == line.quantity
-  } {
+  claim if succeeds
+      and every line in statement.lines { arrived_of(line, evidence, ruling) == line.quantity } {
     result.amount == 0
   }
 
   // A customer who got nothing pays nothing.
-  claim if succeeds
-      and every line in statement.lines { delivery.delivered(line, evidence.sources) == 0 } {
+  claim if succeeds and every line in statement.lines { arrived_of(line, evidence, ruling) == 0 } {
     result.amount == paid_in_all
   }
 
   // Any other customer pays for the delivery, and for what arrived at its discounted price.
-  claim if succeeds
-      and any line in statement.lines { delivery.delivered(line, evidence.sources) > 0 } {
-    as_recorded(evidence) returns counted
+  claim if succeeds and any line in statement.lines { arrived_of(line, evidence, ruling) > 0 } {
+    what_arrived(evidence, ruling.missing) returns counted
       and result.amount == max(
         paid_in_all
           - statement.delivery_fee
@@ -47,7 +48,7 @@ pub fn assess(evidence: Evidence) -> Loss {
   }
 
   bill = evidence.statement
-  tallies = as_recorded(evidence)
+  tallies = what_arrived(evidence, ruling.missing)
   food = pricing.food_cost(tallies, bill.discounts)
   billed = food.arrived + food.missing + bill.delivery_fee
   paid: Int = bill.payments.sum(payment => payment.amount)
@@ -61,6 +62,42 @@ pub fn assess(evidence: Evidence) -> Loss {
   Loss { amount, missing: tallies.filter(tally => tally.missing > 0) }
 }
 
+// Both sources have closed the order and agree, and no cash was collected for nothing.
+spec fn records_settle(evidence: Evidence) -> Bool {
+  bill = evidence.statement
+  delivery.is_agreed(bill.lines, evidence.sources)
+    and ((any line in bill.lines { delivery.delivered(line, evidence.sources) > 0 })
+      or every payment in bill.payments { payment.method is not :cash or payment.amount == 0 })
+}
+
+// How many of a line's items count as having arrived.
+spec fn arrived_of(line: Line, evidence: Evidence, ruling: Ruling) -> Int {
+  if ruling.missing is some(ruled) and not records_settle(evidence) {
+    line.quantity - delivery.ruled_missing(line, ruled)
+  } else {
+    delivery.delivered(line, evidence.sources)
+  }
+}
+
+// A person's word only counts where the records leave the matter open.
+fn what_arrived(evidence: Evidence, missing: Missing?) -> List<Tally> {
+  stated = missing else return as_recorded(evidence)
+  ruled = delivery.as_ruled(evidence.statement.lines, stated)
+  recorded = as_recorded(evidence) catch reason {
+    if not reason.calls_for_a_ruling() { fail reason }
+    if is_empty_bill(ruled) { fail Concern.empty_bill }
+    return ruled
+  }
+
+  for at, tally in recorded {
+    if tally != ruled[at] {
+      fail Concern.ruling_misfit(:against_records(tally.item, tally.arrived))
+    }
+  }
+
+  recorded
+}
+
 // Fails with a Concern unless the records alone settle what arrived.
 fn as_recorded(evidence: Evidence) -> List<Tally> {
   bill = evidence.statement
@@ -69,12 +106,16 @@ fn as_recorded(evidence: Evidence) -> List<Tally> {
     :no_record(service) => fail Concern.unknown_order(service)
   }
 
-  if tallies.all(tally => tally.arrived + tally.missing == 0) { fail Concern.empty_bill }
+  if is_empty_bill(tallies) { fail Concern.empty_bill }
 
   has_paid_cash = bill.payments.any(payment => payment.method is :cash and payment.amount > 0)
   if has_paid_cash and not has_any_arrived(tallies) { fail Concern.cash_without_delivery }
 
   tallies
+}
+
+fn is_empty_bill(tallies: [Tally]) -> Bool {
+  tallies.all(tally => tally.arrived + tally.missing == 0)
 }
 
 fn has_any_arrived(tallies: [Tally]) -> Bool { tallies.any(tally => tally.arrived > 0) }

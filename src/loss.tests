@@ -2,7 +2,14 @@ import big { Integer }
 import ./records { Discount, Line }
 import ./samples { Order, dinner, paid_by }
 
-fn loss_on(order: Order) -> Loss { assess(order.evidence()) }
+// `lines` are what a person has ruled, without the order's id.
+fn loss_on(order: Order, lines: [Str] = []) -> Loss {
+  ruled = rulings.parse(lines.map(line => "A1 {line}").join("\n"), ["A1"]) catch _ {
+    panic("the test's rulings are well formed")
+  }
+
+  assess(order.evidence(), rulings.ruling_on("A1", ruled))
+}
 
 test "a customer loses what the missing items cost after the discount" {
   card = [paid_by(:card, 13_500)]
@@ -85,6 +92,71 @@ test "nobody ends up paying more for what arrived than its discounted price" (
   // Rounding can give the customer up to a piaster for each discount, but never costs them one.
   kept = paid - loss_on(order).amount
   expect kept * menu_total <= menu_arrived * paid <= (kept + 2) * menu_total
+}
+
+// ## Rulings on what's missing
+
+// The records of an order that was paid in full, each with a different reason to need a person.
+fn unsettled_orders() -> List<Order> {
+  var orders = List.filled(4, dinner(2, 0, [paid_by(:card, 13_500)]))
+  orders[0].ticket.handed_over["feteer"] = 1
+  orders[1].trip.delivered["pizza"] = 1
+  orders[2].ticket.is_closed = false
+  orders[3].trip.is_closed = false
+  orders.push(dinner(0, 0, [paid_by(:cash, 13_500)]))
+  orders
+}
+
+test "a ruling settles what the records leave open, and what it leaves out arrived" {
+  order = unsettled_orders()[each(0..5)]
+  expect loss_on(order) fails _
+  expect loss_on(order, ["missing nothing"]).amount == 0
+  expect loss_on(order, ["missing 1 x koshari"]).amount == 4000
+  expect loss_on(order, ["missing 1 x koshari", "missing 1 x feteer"]).amount == 8000
+  expect loss_on(order, ["missing 2 x koshari", "missing 1 x feteer"]).amount == 13_500
+  expect loss_on(order, ["missing everything"]).amount == 13_500
+}
+
+test "a ruling can only name what was billed" {
+  order = unsettled_orders()[each(0..5)]
+  expect loss_on(order, ["missing 1 x {each("pizza", "Feteer")}"]) fails Concern.ruling_misfit(
+    :unbilled_item(_)
+  )
+  expect loss_on(order, ["missing 3 x koshari"]) fails Concern.ruling_misfit(
+    :more_than_billed("koshari", 2)
+  )
+}
+
+test "where the records settle what arrived, only a ruling that says the same fits" {
+  (koshari, feteer) = (each(0..=2), each(0..=1))
+  order = dinner(koshari, feteer, [paid_by(:card, 13_500)])
+  (line, says_arrived) = each(
+    ("missing nothing", (2, 1)),
+    ("missing 1 x feteer", (2, 0)),
+    ("missing 1 x koshari", (1, 1)),
+    ("missing 2 x koshari", (0, 1)),
+    ("missing everything", (0, 0)),
+  )
+  if says_arrived == (koshari, feteer) {
+    expect loss_on(order, [line]) == loss_on(order)
+  } else {
+    expect loss_on(order, [line]) fails Concern.ruling_misfit(:against_records(_, _))
+  }
+}
+
+test "a ruling on what's missing doesn't make up for a bad bill, or for an overcharge" {
+  order = unsettled_orders()[each(0..5)]
+  var twice = copy order, empty = copy order, too_cheap = copy order, overpaid = copy order
+  twice.statement.lines.push(order.statement.lines[0])
+  empty.statement.lines.clear()
+  too_cheap.statement.discounts[0].amount = 15_001
+  overpaid.statement.payments[0].amount += 1
+
+  line = each("missing nothing", "missing everything")
+  expect loss_on(twice, [line]) fails Concern.item_billed_twice("koshari")
+  expect loss_on(empty, [line]) fails Concern.empty_bill
+  expect loss_on(too_cheap, [line]) fails Concern.discount_too_large("SPEND150")
+  expect loss_on(overpaid, [line]) fails Concern.overpaid(13_501, 13_500)
 }
 
 // ## Rounding, when a later discount is on some items

@@ -63,7 +63,7 @@ fn main() -> u8 {
     ""
   }
 
-  _ = rulings.parse(stated, orders) catch bad {
+  ruled = rulings.parse(stated, orders) catch bad {
     return io.report(could_not_start, "makegood: {system.unquoted_line(bad.describe())}")
   }
 
@@ -82,7 +82,7 @@ fn main() -> u8 {
     deadline: started + options.time_limit,
   }
 
-  entries = settle.settle_all(apis, log, orders, pace)
+  entries = settle.settle_all(apis, log, orders, ruled, pace)
   io.write_stdout(account.render(entries)) catch e {
     return io.report(account_lost, "makegood: can't print the account, so run this again: {e}")
   }

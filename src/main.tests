@@ -841,6 +841,146 @@ test "the evidence is shown just for the reasons that a ruling could settle" {
   })
 }
 
+// ## Rulings on what's missing
+
+fn run_with(rulings: Str) -> CommandResult {
+  write_file("rulings", rulings)
+  run_command("{command} --rulings rulings")
+}
+
+const records_changed = "A1: needs a person: the records have changed since refunds began\n"
+const does_not_fit = "A1: needs a person: the ruling doesn't fit: "
+
+test "a dispute is repaid once on a ruling, which isn't remembered and can't then be changed" {
+  Peers.add("A1", disputed_dinner())
+  with_list("A1\n", () => {
+    since = checkpoint()
+    unruled = run_command(command)
+    expect unruled.exit_code == 1 and since.outgoing_calls("POST").is_empty()
+    expect entry_in(unruled) == """
+      A1: needs a person: the sources disagree about feteer: 1 ordered, 1 handed over, 0 picked up, 0 delivered
+        billed 1 x feteer: 1 handed over, 0 picked up, 0 delivered
+        billed 2 x koshari: 2 handed over, 2 picked up, 2 delivered
+        paid 108.00 EGP by card (card-1)
+        paid 27.00 EGP by voucher (voucher-1)
+      """
+
+    stdout = """
+      A1: repaid
+        on a person's ruling
+        lost 40.00 EGP, for 1 x feteer
+        returned 32.00 EGP to the card (card-1)
+        returned 8.00 EGP to the voucher (voucher-1)
+      1 order: 1 repaid, 0 fine, 0 needing a person
+
+      """
+    for _ in 0..2 {
+      expect run_with("A1 missing 1 x feteer") == CommandResult { stdout }
+    }
+
+    for changed in ["A1 missing everything", "A1 missing nothing"] {
+      account = run_with(changed).stdout
+      expect account.starts_with(records_changed)
+      expect not account.contains("ruling") and not account.contains("billed")
+    }
+
+    expect run_command(command).stdout.starts_with(entry_in(unruled))
+    expect since.outgoing_calls("POST").size == 2 and Peers.returned("A1") == [3200, 800]
+  })
+}
+
+test "a ruling is only for its own order" {
+  for id in ["A1", "A2"] { Peers.add(id, disputed_dinner()) }
+  Peers.add("A3", dinner(2, 1, [paid_by(:card, 13_500)]))
+  with_list("A1\nA2\nA3\n", () => {
+    account = run_with("A1 missing nothing").stdout
+    expect account.starts_with("A1: fine\n  on a person's ruling\nA2: needs a person: the sources")
+    expect account.ends_with("A3: fine\n3 orders: 0 repaid, 2 fine, 1 needing a person\n")
+  })
+}
+
+test "a ruling settles an order that either source, or both, has no record of" {
+  Peers.add("A1", readme_dinner())
+  with_list("A1\n", () => {
+    for service in each("courier", "restaurant", "courier restaurant").words() {
+      set_peer(service, :status(404))
+    }
+
+    expect entry_in(run_with("A1 missing everything")) == """
+      A1: repaid
+        on a person's ruling
+        lost 135.00 EGP, for 1 x feteer, 2 x koshari
+        returned 108.00 EGP to the card (card-1)
+        returned 27.00 EGP to the voucher (voucher-1)
+      """
+  })
+}
+
+test "one source's having no record doesn't hide the other's failure from a ruling" {
+  Peers.add("A1", readme_dinner())
+  (unaware, failing) = each(("courier", "restaurant"), ("restaurant", "courier"))
+  with_list("A1\n", () => {
+    set_peer(unaware, :status(404))
+    set_peer_behavior(
+      failing,
+      each(
+        Behavior { response: :status(503) },
+        Behavior { response: :status(401) },
+        Behavior { response: :down },
+        Behavior { response: :stall },
+        Behavior { response: :slow(5s), body: `{"is_closed": true}` },
+      ),
+    )
+    since = checkpoint()
+    run = run_with("A1 missing everything")
+    expect run.exit_code == 1 and since.outgoing_calls("POST").is_empty()
+    expect entry_in(run).starts_with("A1: needs a person: the {failing} service")
+    expect entry_in(run).lines().size == 1
+  })
+}
+
+test "nothing is sent on a ruling that doesn't fit, and the entry says why" {
+  Peers.add("A1", readme_dinner())
+  (ruling, why) = each(
+    ("missing everything", "the records agree on koshari: 2 delivered"),
+    ("missing nothing", "the records agree on feteer: 0 delivered"),
+    ("missing 1 x pizza", "the bill has no pizza"),
+    ("missing 2 x feteer", "the bill has only 1 x feteer"),
+  )
+  with_list("A1\n", () => {
+    since = checkpoint()
+    run = run_with("A1 {ruling}")
+    expect run.exit_code == 1 and since.outgoing_calls("POST").is_empty()
+    expect entry_in(run) == """
+      {does_not_fit}{why}
+        billed 1 x feteer: 0 handed over, 0 picked up, 0 delivered
+        billed 2 x koshari: 2 handed over, 2 picked up, 2 delivered
+        paid 108.00 EGP by card (card-1)
+        paid 27.00 EGP by voucher (voucher-1)
+      """
+  })
+}
+
+test "an uncertain refund is repeated on its ruling, unless the records have since settled it" {
+  Peers.add("A1", disputed_dinner())
+  Peers.next_errors["card-1"] = 503
+  with_list("A1\n", () => {
+    write_file("rulings", "A1 missing 1 x feteer")
+    process = start_command("{command} --rulings rulings")
+    wait(10s)
+
+    has_turned_up = each(true, false)
+    if has_turned_up {
+      Peers.add("A1", dinner(2, 1, Peers.orders["A1"].statement.payments))
+    }
+
+    expect process.wait_for_exit(10m) == if has_turned_up { 1 } else { 0 }
+    expect process.stdout().starts_with(does_not_fit) == has_turned_up
+    expect Peers.returned("A1") == [if has_turned_up { 0 } else { 3200 }, 800]
+    expect total_mentioned(process.stdout()) == 4000
+  })
+}
+
 // ## A service that hangs
 
 // Returns the services that standard error says aren't responding, as often as it says so.

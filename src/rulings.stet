@@ -12,6 +12,9 @@ pub data Ruling { missing: Missing? = none, overcharged: Set<Id> = Set() }
 
 pub type Rulings = Map<Id, Ruling>
 
+// An order with no lines has a ruling that says nothing.
+pub fn ruling_on(order: Id, rulings: Rulings) -> Ruling { rulings.get(order) else Ruling {} }
+
 pub table Mistake | message: Str {
   malformed       | "isn't a ruling"
   unlisted        | "is for an order that isn't in the list"

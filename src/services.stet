@@ -33,8 +33,9 @@ pub fn Reading.payments(self) -> [Payment] {
   }
 }
 
-// Asks all three services at once, and fails if the payment service gives no statement.
-pub fn Services.gather(self, order: Id) -> Reading {
+// Asks all three services at once, and fails if the payment service gives no statement. A source
+// that has no record cancels the call to the other, unless the caller `needs_both` to answer.
+pub fn Services.gather(self, order: Id, needs_both: Bool) -> Reading {
   // It only reads, and never from a cache.
   claim before web.Client.send(_, _, call) {
     call.method == "GET" and call.headers.has(("cache-control", "no-cache"))
@@ -43,7 +44,7 @@ pub fn Services.gather(self, order: Id) -> Reading {
   claim never uses network except [web.Client.send]
   claim if succeeds and result is :whole(evidence) { evidence.statement.order == order }
 
-  (counts, statement) = tasks.all(() => @item_counts(order), () => @statement(order))
+  (counts, statement) = tasks.all(() => @item_counts(order, needs_both), () => @statement(order))
   match counts {
     :answered(sources) => :whole(Evidence { sources, statement })
     :unanswered(reason) => :statement_only(statement, reason)
@@ -53,16 +54,26 @@ pub fn Services.gather(self, order: Id) -> Reading {
 type ItemCounts = answered(Sources) | unanswered(Concern)
 
 // Returns its failure, which would otherwise cancel the call to the payment service.
-fn Services.item_counts(self, order: Id) -> ItemCounts {
-  (ticket, trip) = tasks.all(
-    () => look_up<Ticket>(:restaurant, @restaurant, "/tickets/{order}"),
-    () => look_up<Trip>(:courier, @courier, "/trips/{order}"),
+fn Services.item_counts(self, order: Id, needs_both: Bool) -> ItemCounts {
+  answers = tasks.all(
+    () => ask_source<Ticket>(:restaurant, @restaurant, "/tickets/{order}", needs_both),
+    () => ask_source<Trip>(:courier, @courier, "/trips/{order}", needs_both),
   ) catch reason {
     if reason is :unknown_order(service) { return :answered(:no_record(service)) }
     return :unanswered(reason)
   }
 
-  :answered(:both(ticket, trip))
+  match answers {
+    (some(ticket), some(trip)) => :answered(:both(ticket, trip))
+    (none, _) => :answered(:no_record(:restaurant))
+    (_, none) => :answered(:no_record(:courier))
+  }
+}
+
+fn ask_source<T: Json + Owned>(service: Service, api: web.Client, path: Url, may_lack: Bool) -> T? {
+  some(look_up<T>(service, api, path)) catch reason {
+    if reason is :unknown_order(_) and may_lack { none } else { fail reason }
+  }
 }
 
 fn Services.statement(self, order: Id) -> Statement {

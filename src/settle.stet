@@ -4,9 +4,10 @@ import ./account { Entry, Findings, Outcome }
 import ./concern { Concern }
 import ./delivery
 import ./journal { Journal, Record }
-import ./loss
+import ./loss { Evidence }
 import ./records { Id, Payment }
 import ./refunds { Share }
+import ./rulings { Rulings, ruling_on }
 import ./services { Services }
 import ./sightings
 
@@ -23,21 +24,27 @@ pub data Pace { jobs: Int, wait: Duration, deadline: MonotonicTime }
 //
 // The time limit only stops a visit or a wait from starting. Canceling a visit would leave an order
 // partly refunded, and a shorter wait could get a refund paid twice.
-pub fn settle_all(apis: Services, log: Journal, orders: [Id], pace: Pace) -> List<Entry> {
+pub fn settle_all(
+  apis: Services,
+  log: Journal,
+  orders: [Id],
+  ruled: Rulings,
+  pace: Pace,
+) -> List<Entry> {
   claim result.size == orders.size and every at, entry in result { entry.order == orders[at] }
   claim every entry in result {
     (entry.outcome is :needs_person(:not_reached) and entry.findings.payments is none)
-      or any visit(_, _, _, _) returned visited { visited == entry }
+      or any visit(_, _, _, _, _) returned visited { visited == entry }
   }
 
   // Whatever the time limit, a visit that may repeat a refund comes after a whole wait.
-  claim before visit(_, _, _, may_repeat) {
+  claim before visit(_, _, _, _, may_repeat) {
     if may_repeat { last pause(length) returned some(_) and length == pace.wait }
   }
 
   var deadline = pace.deadline
   var entries = tasks.map(orders, max_tasks: pace.jobs, order => {
-    if has_passed(deadline) { not_reached(order) } else { visit(apis, log, order, false) }
+    if has_passed(deadline) { not_reached(order) } else { visit(apis, log, order, ruled, false) }
   })
 
   for round in 0..rounds_that_repeat + 1 {
@@ -54,7 +61,7 @@ pub fn settle_all(apis: Services, log: Journal, orders: [Id], pace: Pace) -> Lis
     may_repeat = round < rounds_that_repeat
     entries = tasks.map(entries, max_tasks: pace.jobs, entry => {
       if is_in_doubt(entry.outcome) and not has_passed(deadline) {
-        visit(apis, log, entry.order, may_repeat)
+        visit(apis, log, entry.order, ruled, may_repeat)
       } else {
         entry
       }
@@ -81,14 +88,15 @@ fn is_in_doubt(outcome: Outcome) -> Bool {
     is :needs_person(:no_answer(_, _) | :refund_unconfirmed | :refund_pending | :refund_vanished)
 }
 
-fn visit(apis: Services, log: Journal, order: Id, may_repeat: Bool) -> Entry {
+fn visit(apis: Services, log: Journal, order: Id, ruled: Rulings, may_repeat: Bool) -> Entry {
   claim result.order == order
-  claim result.outcome is :needs_person(_) or any make_good(_, _, settled, _, _) returned outcome {
-    settled == order and outcome == result.outcome
-  }
+  claim result.outcome is :needs_person(_)
+    or any make_good(_, _, settled, _, _, _) returned outcome {
+      settled == order and outcome == result.outcome
+    }
 
-  var findings = Findings {}
-  outcome = make_good(apis, log, order, may_repeat, edit findings) catch reason {
+  var findings = Findings { has_ruling: ruled.has(order) }
+  outcome = make_good(apis, log, order, ruled, may_repeat, edit findings) catch reason {
     Outcome.needs_person(reason)
   }
 
@@ -100,16 +108,18 @@ fn make_good(
   apis: Services,
   log: Journal,
   order: Id,
+  ruled: Rulings,
   may_repeat: Bool,
   edit findings: Findings,
 ) -> Outcome {
-  // Money only moves if the sources have just agreed, and the payment has room for it.
+  // Money only moves if the sources have just agreed or a person has ruled on what's missing, and
+  // the payment has room for it.
   claim before Services.refund(_, refunded, share) {
     refunded == order
-      and any Services.gather(_, asked) returned reading {
+      and any Services.gather(_, asked, _) returned reading {
         asked == order
           and reading is :whole(evidence)
-          and delivery.is_agreed(evidence.statement.lines, evidence.sources)
+          and is_agreed_or_ruled(order, evidence, ruled)
           and refunds.is_safe(share, evidence.statement.payments)
       }
   }
@@ -122,9 +132,9 @@ fn make_good(
       and record.plan is some(plan)
       and plan.shares.has(share)
       and record.outstanding.has(share)
-      and any Services.gather(_, _) returned reading {
+      and any Services.gather(_, _, _) returned reading {
         reading is :whole(evidence)
-          and loss.assess(evidence) returns lost
+          and loss.assess(evidence, ruling_on(order, ruled)) returns lost
           and plan.loss == lost.amount
           and evidence.statement.payments.sum(payment => refunds.committed(payment))
               + record.outstanding.sum(owed => owed.amount)
@@ -146,7 +156,7 @@ fn make_good(
   // Nothing is sent unless the records still list every refund that the journal has seen.
   claim before Services.refund(_, _, _) {
     last Journal.load(_, _) returned earlier
-      and any Services.gather(_, _) returned reading {
+      and any Services.gather(_, _, _) returned reading {
         sightings.includes(sightings.listed(reading.payments()), earlier.seen)
       }
   }
@@ -154,7 +164,7 @@ fn make_good(
   // A refund that's new to the journal leads to a save, whatever the other services answered.
   claim after Journal.load(_, _) returned earlier {
     Journal.save called
-      or every Services.gather(_, _) returned reading {
+      or every Services.gather(_, _, _) returned reading {
         sightings.includes(earlier.seen, sightings.listed(reading.payments()))
       }
   }
@@ -163,7 +173,7 @@ fn make_good(
   claim before Journal.save(_, _, record) {
     last Journal.load(_, _) returned earlier
       and sightings.includes(record.seen, earlier.seen)
-      and any Services.gather(_, _) returned reading {
+      and any Services.gather(_, _, _) returned reading {
         sightings.includes(record.seen, sightings.listed(reading.payments()))
       }
   }
@@ -178,13 +188,14 @@ fn make_good(
       }
   }
 
-  // An order is only closed if the sources agree, and the refunds that are done cover its loss.
+  // An order is only closed if the sources agree or a person has ruled on what's missing, and the
+  // refunds that are done cover its loss.
   claim if succeeds {
-    any Services.gather(_, asked) returned reading {
+    any Services.gather(_, asked, _) returned reading {
       asked == order
         and reading is :whole(evidence)
-        and delivery.is_agreed(evidence.statement.lines, evidence.sources)
-        and loss.assess(evidence) returns lost
+        and is_agreed_or_ruled(order, evidence, ruled)
+        and loss.assess(evidence, ruling_on(order, ruled)) returns lost
         and findings.loss == lost
         and evidence.statement.payments.sum(payment => refunds.completed(payment)) + done_by_reply()
           >= lost.amount
@@ -194,10 +205,11 @@ fn make_good(
     }
   }
 
+  ruling = ruling_on(order, ruled)
   var record = log.load(order)
   findings.plan = record.plan
   findings.seen = record.seen
-  reading = apis.gather(order)
+  reading = apis.gather(order, needs_both: ruling.missing is not none)
   var payments = copy reading.payments()
   findings.payments = payments
   remember(log, order, edit record, payments)
@@ -208,7 +220,7 @@ fn make_good(
     :statement_only(_, reason) => fail reason
   }
 
-  lost = loss.assess(evidence) catch reason {
+  lost = loss.assess(evidence, ruling) catch reason {
     if reason.calls_for_a_ruling() { findings.evidence = evidence }
     fail reason
   }
@@ -242,6 +254,11 @@ fn make_good(
     :settled => :repaid
     :send(_, _) => panic("every share has had an answer")
   }
+}
+
+spec fn is_agreed_or_ruled(order: Id, evidence: Evidence, ruled: Rulings) -> Bool {
+  delivery.is_agreed(evidence.statement.lines, evidence.sources)
+    or (ruled.get(order) is some(ruling) and ruling.missing is not none)
 }
 
 // No refund to this payment has been requested so far.
