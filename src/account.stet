@@ -37,8 +37,12 @@ fn Entry.lines(self) -> List<Text> {
   if @findings.has_ruling and @outcome is :fine | :repaid { lines.push("  on a person's ruling") }
 
   if @findings.loss is some(lost) and lost.amount > 0 {
-    items = lost.missing.map(tally => "{tally.missing} x {tally.item}").join(", ")
-    lines.push("  lost {in_pounds(lost.amount)}, for {items}")
+    var causes = lost.missing.map(tally => "{tally.missing} x {tally.item}")
+    if lost.overcharge is some(overcharge) {
+      causes.push("an overcharge of {in_pounds(overcharge.excess)}")
+    }
+
+    lines.push("  lost {in_pounds(lost.amount)}, for {causes.join(", ")}")
   }
 
   if @findings.evidence is some(evidence) { lines.append(evidence_lines(evidence)) }

@@ -30,6 +30,9 @@ pub type Misfit =
   | unbilled_item(item: Text)
   | more_than_billed(item: Text, billed: Int)
   | against_records(item: Text, delivered: Int)
+  | unknown_payment(payment: Text)
+  | no_excess
+  | excess_too_large(excess: Int, capacity: Int)
 
 // What each source says about one item.
 pub data ItemHistory { item: Text, ordered: Int, handed_over: Int, picked_up: Int, delivered: Int }
@@ -75,6 +78,10 @@ fn Misfit.describe(self) -> Text {
     :unbilled_item(item) => "the bill has no {item}"
     :more_than_billed(item, billed) => "the bill has only {billed} x {item}"
     :against_records(item, delivered) => "the records agree on {item}: {delivered} delivered"
+    :unknown_payment(payment) => "the order has no payment {payment}"
+    :no_excess => "nothing was paid beyond the bill"
+    :excess_too_large(excess, capacity) =>
+      "the overcharge is {in_pounds(excess)}, but its payments come to {in_pounds(capacity)}"
   }
 }
 

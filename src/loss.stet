@@ -3,6 +3,7 @@ import ./concern { Concern }
 import ./delivery { Sources, Tally }
 import ./discount_rule
 import ./money { Piasters }
+import ./overcharge { Overcharge }
 import ./pricing
 import ./records { Line, Statement }
 import ./rulings { Missing, Ruling }
@@ -10,8 +11,8 @@ import ./rulings { Missing, Ruling }
 // All that the three services say about one order.
 pub data Evidence { sources: Sources, statement: Statement }
 
-// `missing` has the lines that didn't arrive in full.
-pub data Loss { amount: Piasters, missing: List<Tally> }
+// `missing` has the lines that didn't arrive in full. `amount` includes any overcharge.
+pub data Loss { amount: Piasters, missing: List<Tally>, overcharge: Overcharge? = none }
 
 // Fails with a Concern if the evidence and the ruling don't settle what was lost.
 pub fn assess(evidence: Evidence, ruling: Ruling) -> Loss {
@@ -25,10 +26,10 @@ pub fn assess(evidence: Evidence, ruling: Ruling) -> Loss {
 
   claim if succeeds { result.amount <= paid_in_all }
 
-  // A customer who got everything has lost nothing.
+  // A customer who got everything has lost nothing, apart from an overcharge.
   claim if succeeds
       and every line in statement.lines { arrived_of(line, evidence, ruling) == line.quantity } {
-    result.amount == 0
+    result.amount == (result.overcharge?.excess else 0)
   }
 
   // A customer who got nothing pays nothing.
@@ -48,18 +49,19 @@ pub fn assess(evidence: Evidence, ruling: Ruling) -> Loss {
   }
 
   bill = evidence.statement
+  overcharged = overcharge.as_ruled(bill, ruling.overcharged.keys())
   tallies = what_arrived(evidence, ruling.missing)
   food = pricing.food_cost(tallies, bill.discounts)
   billed = food.arrived + food.missing + bill.delivery_fee
   paid: Int = bill.payments.sum(payment => payment.amount)
 
   // That may be a double charge, a tip or a discount that the outage dropped from the payment.
-  if paid > billed { fail Concern.overpaid(paid, billed) }
+  if paid > billed and overcharged is none { fail Concern.overpaid(paid, billed) }
 
   // A customer who paid for less than they got has lost nothing, and is never charged the rest.
   received = if has_any_arrived(tallies) { food.arrived + bill.delivery_fee } else { 0 }
   amount = Piasters.of(max(paid - received, 0)) else fail Concern.bill_too_large
-  Loss { amount, missing: tallies.filter(tally => tally.missing > 0) }
+  Loss { amount, missing: tallies.filter(tally => tally.missing > 0), overcharge: overcharged }
 }
 
 // Both sources have closed the order and agree, and no cash was collected for nothing.

@@ -159,6 +159,61 @@ test "a ruling on what's missing doesn't make up for a bad bill, or for an overc
   expect loss_on(overpaid, [line]) fails Concern.overpaid(13_501, 13_500)
 }
 
+// ## Rulings on an overcharge
+
+test "an overcharge adds what was paid beyond the bill to the loss" {
+  payments = [paid_by(:card, 13_500), paid_by(:voucher, 1)]
+  (koshari, feteer, for_food) = each((2, 1, 0), (2, 0, 4000), (0, 0, 13_500))
+  lost = loss_on(dinner(koshari, feteer, payments), ["overcharged voucher-1"])
+  expect lost.amount == for_food + 1
+  expect lost.overcharge == Overcharge { excess: 1, payments: ["voucher-1"] }
+}
+
+test "an overcharge has to exist, and to fit in the payments that are named" {
+  paid = each(13_499, 13_500)
+  expect loss_on(dinner(2, 0, [paid_by(:card, paid)]), [
+    "overcharged card-1",
+  ]) fails Concern.ruling_misfit(:no_excess)
+
+  order = dinner(2, 0, [paid_by(:card, 13_501), paid_by(:cash, 100), paid_by(:voucher, 200)])
+  expect loss_on(order, [
+    "overcharged cash-1",
+    "overcharged voucher-1",
+  ]) fails Concern.ruling_misfit(:excess_too_large(301, 300))
+  expect loss_on(order, ["overcharged card-1", "overcharged card-2"]) fails Concern.ruling_misfit(
+    :unknown_payment("card-2")
+  )
+}
+
+test "a ruling on an overcharge doesn't settle what arrived" {
+  var order = copy unsettled_orders()[each(0..5)]
+  order.statement.payments.push(paid_by(:voucher, 500))
+  expect loss_on(order, ["overcharged voucher-1"]) fails Concern.disagreement(_)
+    | Concern.still_open
+    | Concern.cash_without_delivery
+  expect loss_on(order, ["overcharged voucher-1", "missing 1 x feteer"]).amount == 4500
+}
+
+test "an overcharge that doesn't fit is reported even while what arrived is unsettled" {
+  order = unsettled_orders()[each(0..5)]
+  expect loss_on(order, ["overcharged {each("card-1", "cash-1")}"]) fails Concern.ruling_misfit(_)
+}
+
+test "a ruling on an overcharge doesn't make up for a bad bill" {
+  var order = dinner(2, 0, [paid_by(:card, 1_000_000_000)])
+  order.statement.discounts[0].amount = 15_001
+  expect loss_on(order, ["overcharged card-1"]) fails Concern.discount_too_large("SPEND150")
+
+  order.statement.lines[0].unit_price = 1_000_000_000
+  expect loss_on(order, ["overcharged card-1"]) fails Concern.bill_too_large
+
+  order = dinner(2, 0, [paid_by(:card, 1_000_000_000), paid_by(:voucher, 1_000_000_000)])
+  expect loss_on(order, [
+    "overcharged card-1",
+    "overcharged voucher-1",
+  ]) fails Concern.bill_too_large
+}
+
 // ## Rounding, when a later discount is on some items
 
 fn dish_names(positions: [Int]) -> List<Text> { positions.map(at => "dish {at}") }

@@ -7,7 +7,7 @@ import server/scenarios {
 }
 import ./fakes { FakeServices }
 import ./concern { Service }
-import ./records { Discount, Line, Refund, RefundStatus }
+import ./records { Discount, Line, Payment, Refund, RefundStatus }
 import ./samples { Order, dinner, paid_by }
 
 with scenarios
@@ -978,6 +978,68 @@ test "an uncertain refund is repeated on its ruling, unless the records have sin
     expect process.stdout().starts_with(does_not_fit) == has_turned_up
     expect Peers.returned("A1") == [if has_turned_up { 0 } else { 3200 }, 800]
     expect total_mentioned(process.stdout()) == 4000
+  })
+}
+
+// ## Rulings on an overcharge
+
+// The whole bill was charged to each of two cards.
+fn twice_paid_dinner(feteer: Int) -> Order {
+  card = paid_by(:card, 13_500)
+  dinner(2, feteer, [card, Payment { ..card, id: "card-2" }])
+}
+
+test "a double charge goes back to the card that's named, on a ruling that it was one" {
+  Peers.add("A1", twice_paid_dinner(feteer: 0))
+  with_list("A1\n", () => {
+    expect run_with("A1 missing 1 x feteer").stdout
+      .starts_with("A1: needs a person: 270.00 EGP was paid for a bill of 135.00 EGP\n  billed ")
+    expect Peers.returned("A1") == [0, 0]
+
+    for _ in 0..2 {
+      run = run_with("A1 overcharged card-2")
+      expect run.exit_code == 0 and entry_in(run) == """
+        A1: repaid
+          on a person's ruling
+          lost 175.00 EGP, for 1 x feteer, an overcharge of 135.00 EGP
+          returned 40.00 EGP to the card (card-1)
+          returned 135.00 EGP to the card (card-2)
+        """
+    }
+  })
+}
+
+test "an overcharge can be all that was lost" {
+  Peers.add("A1", twice_paid_dinner(feteer: 1))
+  with_list("A1\n", () => {
+    expect entry_in(run_with("A1 overcharged card-2")) == """
+      A1: repaid
+        on a person's ruling
+        lost 135.00 EGP, for an overcharge of 135.00 EGP
+        returned 135.00 EGP to the card (card-2)
+      """
+  })
+}
+
+test "a discount that was left out of the charge goes back in the same refund as the food" {
+  var order = dinner(2, 0, [paid_by(:card, 13_800), paid_by(:voucher, 2700)])
+  (by_hand, to_card) = each((0, 6200), (3000, 3200))
+  if by_hand > 0 {
+    order.statement.payments[0].refunds.push(Refund { key: none, amount: by_hand, status: :done })
+  }
+
+  Peers.add("A1", order)
+  with_list("A1\n", () => {
+    since = checkpoint()
+    expect run_with("A1 overcharged voucher-1").stdout.starts_with(
+      "{does_not_fit}the overcharge is 30.00 EGP, but its payments come to 27.00 EGP\n  billed "
+    )
+
+    run = run_with("A1 overcharged card-1")
+    expect run.exit_code == 0
+    expect run.stdout.contains("  lost 70.00 EGP, for 1 x feteer, an overcharge of 30.00 EGP\n")
+    expect since.outgoing_calls("POST").size == 2
+    expect Peers.returned("A1") == [by_hand + to_card, 800]
   })
 }
 

@@ -3,7 +3,7 @@ import ./concern { Concern }
 import ./delivery { Tally }
 import ./discount_rule { Costs, Priced }
 import ./money { Piasters }
-import ./records { Discount }
+import ./records { Discount, Statement }
 
 pub data FoodCost { arrived: Piasters, missing: Piasters }
 
@@ -93,6 +93,19 @@ pub fn food_cost(tallies: [Tally], discounts: [Discount]) -> FoodCost {
   }
 
   FoodCost { arrived: cost_of(arrived), missing: cost_of(missing) }
+}
+
+// Returns the bill's total, which doesn't depend on what arrived.
+pub fn billed(bill: Statement) -> Int {
+  var food: Piasters = 0
+  for line in bill.lines { food = in_range(food + line.quantity * line.unit_price) }
+
+  for discount in bill.discounts {
+    if discount.amount > food { fail Concern.discount_too_large(discount.code) }
+    food -= discount.amount
+  }
+
+  food + bill.delivery_fee
 }
 
 spec fn arrived_at_menu_price(tallies: [Tally]) -> Int {

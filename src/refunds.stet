@@ -2,6 +2,7 @@
 // much of it has been carried out, so a run that was cut short can be picked up by the next.
 import ./concern { Concern }
 import ./money { Piasters }
+import ./overcharge { Overcharge }
 import ./records { Id, Method, Payment, Payments, Refund }
 
 // The part of a loss that goes back to one payment.
@@ -60,7 +61,12 @@ pub spec fn is_safe(share: Share, payments: [Payment]) -> Bool {
 
 // `earlier` is the plan that refunds were begun under, if any were. Fails with a Concern if the
 // order isn't settled and there's nothing safe to send.
-pub fn next_step(loss: Piasters, payments: Payments, earlier: Plan?) -> Step {
+pub fn next_step(
+  loss: Piasters,
+  payments: Payments,
+  earlier: Plan?,
+  overcharged: Overcharge? = none,
+) -> Step {
   require loss <= payments.sum(payment => payment.amount)
 
   claim if succeeds and result is :settled { payments.sum(payment => completed(payment)) >= loss }
@@ -105,7 +111,7 @@ pub fn next_step(loss: Piasters, payments: Payments, earlier: Plan?) -> Step {
   if earlier is some(begun) and begun.loss != loss { fail Concern.records_changed }
   if payments.sum(payment => returned_to(payment)) >= loss { return :settled }
 
-  amounts = divide(loss, payments)
+  amounts = divide(loss, payments, overcharged)
   var shares = List<Share>(), unsent = List<Share>()
   for at, payment in payments {
     invariant every share in unsent { is_safe(share, payments) }
@@ -142,17 +148,47 @@ pub fn next_step(loss: Piasters, payments: Payments, earlier: Plan?) -> Step {
   :send(plan, unsent)
 }
 
-// Divides what others haven't refunded among the payments, in proportion to what's left of each. So
-// a voucher never turns into money on a card, or the other way around.
-fn divide(loss: Piasters, payments: [Payment]) -> List<Piasters> {
+// Divides what others haven't refunded among the payments. An overcharge comes first, and the rest
+// is in proportion to what's then left of each. So a voucher never turns into money on a card, or
+// the other way around.
+fn divide(loss: Piasters, payments: [Payment], overcharged: Overcharge?) -> List<Piasters> {
   proved require loss <= payments.sum(payment => payment.amount)
   claim result.size == payments.size
   claim every at, payment in payments { from_others(payment) + result[at] <= payment.amount }
   claim result.sum() == max(loss - payments.sum(payment => from_others(payment)), 0)
 
   by_others: Int = payments.sum(payment => refunded_by_others(payment))
-  room = payments.map(payment => Piasters(payment.amount - refunded_by_others(payment)))
-  money.split(max(loss - by_others, 0), room)
+  owed = max(loss - by_others, 0)
+  first = toward_overcharge(owed, payments, overcharged)
+  room = List.filled_by(
+    payments.size,
+    at => Piasters(payments[at].amount - refunded_by_others(payments[at]) - first[at]),
+  )
+
+  rest = money.split(owed - first.sum(), room)
+  List.filled_by(payments.size, at => Piasters(first[at] + rest[at]))
+}
+
+// Allots the excess to the named payments in turn, and returns how much of `owed` each payment gets
+// for its allotment.
+fn toward_overcharge(
+  owed: Piasters,
+  payments: [Payment],
+  overcharged: Overcharge?,
+) -> List<Piasters> {
+  var amounts = List<Piasters>.filled(payments.size, 0)
+  ruled = overcharged else return amounts
+
+  var unallotted = ruled.excess
+  for id in ruled.payments {
+    at = payments.find_where(payment => payment.id == id) else panic("the ruling fits the order")
+    allotment = min(unallotted, payments[at].amount)
+    unallotted -= allotment
+    unreturned = max(allotment - refunded_by_others(payments[at]), 0)
+    amounts[at] = min(unreturned, owed - amounts.sum())
+  }
+
+  amounts
 }
 
 fn what_holds_up(payments: [Payment]) -> Concern {

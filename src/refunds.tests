@@ -91,6 +91,31 @@ test "this program's refunds count toward a payment's having had too much" {
   expect next_step(4000, payments, first_plan()) fails Concern.over_refunded("card-1")
 }
 
+fn unsent_amounts(loss: Piasters, payments: Payments, excess: Piasters, named: [Id]) -> List<Int> {
+  :send(_, unsent) =
+    next_step(loss, payments, none, Overcharge { excess, payments: named }) else return []
+  payments.map(payment => unsent.sum(share => if share.payment == payment.id {
+    Int(share.amount)
+  } else {
+    0
+  }))
+}
+
+test "an excess is allotted in the order of the ruling's lines, each up to what it paid" {
+  payments = card_and_voucher([])
+  expect unsent_amounts(4000, payments, 4000, ["card-1", "voucher-1"]) == [4000, 0]
+  expect unsent_amounts(4000, payments, 4000, ["voucher-1", "card-1"]) == [1000, 3000]
+  expect unsent_amounts(4800, payments, 4000, ["card-1", "voucher-1"]) == [4500, 300]
+  expect unsent_amounts(4800, payments, 4000, ["voucher-1", "card-1"]) == [1800, 3000]
+}
+
+test "what others have refunded comes off an allotment, or else off the last of what's owed" {
+  payments = card_and_voucher([by_hand(2500, each(:done, :pending)), by_hand(900, :declined)])
+  expect unsent_amounts(4000, payments, 4000, ["card-1"]) == [1500, 0]
+  expect unsent_amounts(4000, payments, 4000, ["voucher-1", "card-1"]) == [0, 1500]
+  expect unsent_amounts(3450, payments, 1000, ["card-1"]) == [650, 300]
+}
+
 // A payment, with what someone else has refunded of it and what became of this program's share.
 data Tender { refunded: u16, left: u16, fate: RefundStatus? }
 

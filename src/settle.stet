@@ -227,7 +227,7 @@ fn make_good(
 
   findings.loss = lost
 
-  :send(plan, unsent) = refunds.next_step(lost.amount, payments, record.plan)
+  :send(plan, unsent) = refunds.next_step(lost.amount, payments, record.plan, lost.overcharge)
     else return if lost.amount == 0 { :fine } else { :repaid }
 
   // Money that the service no longer lists may still have reached the customer.
@@ -250,7 +250,7 @@ fn make_good(
   remember(log, order, edit record, payments)
   if failure is some(reason) { fail reason }
 
-  match refunds.next_step(lost.amount, payments, plan) {
+  match refunds.next_step(lost.amount, payments, plan, lost.overcharge) {
     :settled => :repaid
     :send(_, _) => panic("every share has had an answer")
   }
