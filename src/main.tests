@@ -1021,6 +1021,23 @@ test "an overcharge can be all that was lost" {
   })
 }
 
+test "a ruling that moves an overcharge after refunds began counts as changed records" {
+  Peers.add("A1", twice_paid_dinner(feteer: 0))
+  is_cut_short = each(true, false)
+  if is_cut_short { Peers.next_errors["card-2"] = 403 }
+  with_list("A1\n", () => {
+    expect run_with("A1 overcharged card-2").exit_code == if is_cut_short { 1 } else { 0 }
+
+    since = checkpoint()
+    expect run_with("A1 overcharged card-1").stdout.starts_with(records_changed)
+    expect since.outgoing_calls("POST").is_empty()
+
+    // This is another ruling too, but it gives the same split.
+    expect run_with("A1 overcharged card-2\nA1 overcharged card-1").exit_code == 0
+    expect Peers.returned("A1") == [4000, 13_500]
+  })
+}
+
 test "a discount that was left out of the charge goes back in the same refund as the food" {
   var order = dinner(2, 0, [paid_by(:card, 13_800), paid_by(:voucher, 2700)])
   (by_hand, to_card) = each((0, 6200), (3000, 3200))

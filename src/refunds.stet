@@ -109,7 +109,13 @@ pub fn next_step(
   }
 
   if earlier is some(begun) and begun.loss != loss { fail Concern.records_changed }
-  if payments.sum(payment => returned_to(payment)) >= loss { return :settled }
+  if payments.sum(payment => returned_to(payment)) >= loss {
+    if earlier is some(begun) and has_overcharge_moved(begun, payments, overcharged) {
+      fail Concern.records_changed
+    }
+
+    return :settled
+  }
 
   amounts = divide(loss, payments, overcharged)
   var shares = List<Share>(), unsent = List<Share>()
@@ -189,6 +195,20 @@ fn toward_overcharge(
   }
 
   amounts
+}
+
+// A ruling can change a plan's split and not its loss. A later refund by hand changes the split
+// too, and may finish the job, but then the shares no longer add up to the same.
+fn has_overcharge_moved(begun: Plan, payments: [Payment], overcharged: Overcharge?) -> Bool {
+  proved require begun.loss <= payments.sum(payment => payment.amount)
+
+  if overcharged is none { return false }
+
+  amounts = divide(begun.loss, payments, overcharged)
+  amounts.sum() == begun.shares.sum(share => share.amount) and begun.shares.any(share => {
+    payments.find_where(payment => payment.id == share.payment) is not some(at)
+      or amounts[at] != share.amount
+  })
 }
 
 fn what_holds_up(payments: [Payment]) -> Concern {

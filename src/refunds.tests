@@ -116,6 +116,15 @@ test "what others have refunded comes off an allotment, or else off the last of 
   expect unsent_amounts(3450, payments, 1000, ["card-1"]) == [650, 300]
 }
 
+test "a later refund by hand isn't taken for a change in the ruling" {
+  overcharged = Overcharge { excess: 3000, payments: ["card-1"] }
+  plan = Plan { loss: 3000, shares: [share(:card, 3000)] }
+  payments = card_and_voucher(
+    each([ours(3000, :done), by_hand(500, :done)], [ours(3000, :declined), by_hand(3000, :done)])
+  )
+  expect next_step(3000, payments, plan, overcharged) == :settled
+}
+
 // A payment, with what someone else has refunded of it and what became of this program's share.
 data Tender { refunded: u16, left: u16, fate: RefundStatus? }
 
