@@ -1060,6 +1060,109 @@ test "a discount that was left out of the charge goes back in the same refund as
   })
 }
 
+// ## Rulings that change
+
+// What the sources say of the feteer in one run. The koshari arrived.
+type Story = agreed | disputed | unclosed | unrecorded
+
+// What the person says is missing, and what that cost.
+table Verdict | line: Str                | cost: Int {
+  silent      | ""                       | 4000
+  nothing     | "A1 missing nothing"     | 0
+  feteer      | "A1 missing 1 x feteer"  | 4000
+  koshari     | "A1 missing 1 x koshari" | 4000
+  everything  | "A1 missing everything"  | 13_500
+}
+
+table Blame | lines: Str {
+  neither   | ""
+  first     | "A1 overcharged card-1"
+  second    | "A1 overcharged card-2"
+  both      | "A1 overcharged card-2\nA1 overcharged card-1"
+}
+
+data Hearing { story: Story, verdict: Verdict, blame: Blame, trouble: Trouble }
+type Hearings = List<Hearing> where it.size <= 4
+
+// The fake also checks that no payment is refunded twice, or gets back more than it paid.
+test "however rulings change, money only goes on the first one that settles the order" (
+  hearings: Hearings,
+  is_paid_twice: Bool,
+) {
+  set_time_limit(120s)
+  Peers.add("A1", if is_paid_twice { twice_paid_dinner(feteer: 0) } else { readme_dinner() })
+  with_list("A1\n", () => {
+    var first_loss: Int? = none
+    for hearing in hearings {
+      var order = copy Peers.orders["A1"]
+      order.ticket.handed_over["feteer"] = if hearing.story is :disputed { 1 } else { 0 }
+      order.trip.is_closed = hearing.story is not :unclosed
+      Peers.add("A1", order)
+      set_peer("courier", if hearing.story is :unrecorded { :status(404) } else { :ok })
+      behavior = Behavior { path: "/orders/A1/refunds", response: hearing.trouble.response }
+      set_peer_behavior("payment", behavior, optional: true)
+
+      is_arrival_settled = if hearing.story is :agreed {
+        hearing.verdict is :silent | :feteer
+      } else {
+        hearing.verdict is not :silent
+      }
+
+      is_settled = is_arrival_settled and is_paid_twice == (hearing.blame is not :neither)
+      lost = hearing.verdict.cost + if is_paid_twice { 13_500 } else { 0 }
+      is_first = is_settled and first_loss is none
+      if is_first and lost > 0 { first_loss = lost }
+
+      since = checkpoint()
+      run = run_with("{hearing.verdict.line}\n{hearing.blame.lines}")
+      back = Peers.returned("A1").sum()
+      expect back <= (first_loss else 0)
+      if is_first and hearing.trouble is :untroubled { expect run.exit_code == 0 }
+      if run.exit_code == 0 { expect is_settled and back == lost }
+      if not is_settled or first_loss != lost { expect since.outgoing_calls("POST").is_empty() }
+    }
+  })
+}
+
+// Each of these rulings gives a different split, so the refunds have to follow just one.
+const rival_rulings: List<Text> = [
+  "A1 missing 1 x feteer\nA1 overcharged card-2",
+  "A1 missing 1 x feteer\nA1 overcharged card-1",
+  "A1 missing nothing\nA1 overcharged card-1",
+]
+
+fn with_rival_rulings(race: fn()) {
+  var order = twice_paid_dinner(feteer: 0)
+  order.ticket.handed_over["feteer"] = 1
+  Peers.add("A1", order)
+  with_list("A1\n", () => {
+    for at, ruling in rival_rulings { write_file("ruling-{at}", ruling) }
+    race()
+
+    set_peer("payment", :ok)
+    settled = [0, 1, 2].filter(at => run_command("{command} --rulings ruling-{at}").exit_code == 0)
+    wait(5m)  // Any request that's still on its way lands in this time.
+    expect settled.size == 1
+    expect Peers.returned("A1") == [[4000, 13_500], [13_500, 4000], [13_500, 0]][settled[0]]
+  })
+}
+
+test "after kills, power cuts and lost calls, a new ruling doesn't add to the old one's refunds" {
+  with_rival_rulings(() => {
+    _ = simulate(() => run_command("{command} --rulings ruling-2"))
+  })
+}
+
+test "three people can start at once with different rulings" {
+  with_rival_rulings(() => {
+    set_peer("payment", :flaky(30))
+    _ = simulate(
+      only: [],
+      () => tasks.map_index(3, at => run_command("{command} --rulings ruling-{at}")),
+    )
+  })
+}
+
 // ## A service that hangs
 
 // Returns the services that standard error says aren't responding, as often as it says so.

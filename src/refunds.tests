@@ -172,3 +172,49 @@ test "a plan is in proportion to what's left, and is picked up wherever it was c
     expect next_step(plan.loss, payments, plan) == :send(plan, unsent)
   }
 }
+
+// A payment, with what someone else has refunded of it, and where its line is in the ruling.
+data Charge { refunded: u8, left: u8, line: u8? }
+
+// The model hands out one piaster at a time.
+test "what's owed goes to the allotments first, and the rest is in proportion to what's left" (
+  charges: List<Charge>,
+  percent_excess: u8,
+  percent_lost: u8,
+) {
+  var payments = List<Payment>(), named = List<Int>()
+  for at, charge in charges {
+    amount = Int(charge.refunded) + charge.left
+    refunds: List<Refund> = [by_hand(charge.refunded, :done)]
+    payments.push(Payment { id: "p{at}", method: :card, amount, refunds })
+    if charge.line is not none { named.push(at) }
+  }
+
+  named.sort_by(at => charges[at].line else 0)
+  excess = named.sum(at => Int(payments[at].amount)) * Int(percent_excess % 101) / 100
+  bill = payments.sum(payment => Int(payment.amount)) - excess
+  loss = excess + bill * Int(percent_lost % 101) / 100
+
+  var owed = max(loss - charges.sum(charge => Int(charge.refunded)), 0)
+  var first = List.filled(charges.size, 0), allotted = 0
+  for at in named {
+    for piaster in 0..payments[at].amount {
+      if allotted == excess { break }
+      allotted += 1
+      if piaster >= charges[at].refunded and owed > 0 {
+        first[at] += 1
+        owed -= 1
+      }
+    }
+  }
+
+  amounts = unsent_amounts(loss, payments, excess, named.map(at => payments[at].id))
+  expect amounts.sum() == first.sum() + owed
+
+  left = charges.sum(charge => Int(charge.left)) - first.sum()
+  for at, amount in amounts {
+    expect ((amount - first[at]) * left - owed * (charges[at].left - first[at])).abs()
+      < max(left, 1)
+    expect first[at] <= amount <= charges[at].left
+  }
+}
