@@ -30,8 +30,26 @@ def make_order(name):
 
     # The missing items' part of the discounted price, rounded up to a whole piaster.
     loss = -(-Fraction(missing, menu_price) * (menu_price - discount) // 1)
+    if missing == menu_price:
+        loss = bill
+
+    # A person rules on half of the disputes, and on every double charge.
+    ruling = []
+    if is_disputed and rng.random() < 0.5:
+        short = {line["item"]: line["quantity"] - sent[line["item"]] for line in lines}
+        ruling = [f"missing {count} x {item}" for item, count in short.items() if count]
+        ruling = ruling or ["missing nothing"]
+    elif is_disputed:
+        loss = None
+
+    second_charge = []
+    if rng.random() < 0.05:
+        second_charge = [{"id": "p3", "method": "card", "amount": bill, "refunds": []}]
+        ruling.append("overcharged p3")
+
     return {
-        "loss": None if is_disputed else bill if missing == menu_price else loss,
+        "loss": None if loss is None else loss + bill * len(second_charge),
+        "ruling": ruling,
         "tickets": {"is_closed": True, "handed_over": {**sent, "pizza": int(is_disputed)}},
         "trips": {"is_closed": True, "picked_up": sent, "delivered": sent},
         "orders": {
@@ -42,6 +60,7 @@ def make_order(name):
             "payments": [
                 {"id": "p1", "method": method, "amount": bill - voucher, "refunds": []},
                 {"id": "p2", "method": "voucher", "amount": voucher, "refunds": []},
+                *second_charge,
             ],
         },
     }
@@ -107,7 +126,11 @@ for service in ["RESTAURANT", "COURIER", "PAYMENT"]:
 with open("orders.txt", "w") as listing:
     listing.write("\n".join(orders))
 
-command = [os.environ["PROGRAM"], "orders.txt", "journal", "--wait", "3s"]
+with open("rulings.txt", "w", encoding="utf-8") as rulings:
+    rulings.writelines(f"{name} {line}\n" for name in orders for line in orders[name]["ruling"])
+
+options = ["--rulings", "rulings.txt", "--wait", "3s"]
+command = [os.environ["PROGRAM"], "orders.txt", "journal", *options]
 first = subprocess.Popen(command, env=settings, stderr=subprocess.DEVNULL)
 try:
     assert well_under_way.wait(300), "the first run sent too few refunds"
@@ -128,5 +151,7 @@ for name, outcome, *_ in entries:
     assert sum(returned) == (loss or 0), (name, returned, loss)
     for amount, payment in zip(returned, payments):
         assert amount <= payment["amount"] and len(payment["refunds"]) <= 1, name
+        if payment["id"] == "p3" and loss:
+            assert amount == payment["amount"], name
 
 print(second.stdout.splitlines()[-1])
