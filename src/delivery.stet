@@ -90,6 +90,15 @@ pub fn reconcile(lines: [Line], ticket: Ticket, trip: Trip) -> List<Tally> {
 
 // Returns a tally for each line by a person's word, or fails if that doesn't fit the bill.
 pub fn as_ruled(lines: [Line], ruled: Missing) -> List<Tally> {
+  claim if succeeds {
+    result.size == lines.size and every i, tally in result {
+      tally.item == lines[i].item
+        and tally.unit_price == lines[i].unit_price
+        and tally.missing == ruled_missing(lines[i], ruled)
+        and tally.arrived + tally.missing == lines[i].quantity
+    }
+  }
+
   billed = billed_items(lines)
   if ruled is :items(counts) {
     for item, _ in counts {

@@ -26,20 +26,46 @@ pub fn assess(evidence: Evidence, ruling: Ruling) -> Loss {
 
   claim if succeeds { result.amount <= paid_in_all }
 
+  // **A ruling never overrides the records.** Where they settle what arrived, it says the same.
+  claim if succeeds and records_settle(evidence) and ruling.missing is some(ruled) {
+    every line in statement.lines {
+      delivery.ruled_missing(line, ruled) + delivery.delivered(line, evidence.sources)
+        == line.quantity
+    }
+  }
+
+  // Money that was paid beyond the bill needs a ruling of its own, which has to fit.
+  claim if succeeds {
+    (paid_in_all > pricing.total_billed(statement)) == not ruling.overcharged.is_empty()
+  }
+
+  claim if succeeds {
+    if result.overcharge is some(ruled) {
+      ruled.excess == paid_in_all - pricing.total_billed(statement)
+        and ruled.payments == ruling.overcharged.keys()
+    } else {
+      ruling.overcharged.is_empty()
+    }
+  }
+
   // A customer who got everything has lost nothing, apart from an overcharge.
-  claim if succeeds
-      and every line in statement.lines { arrived_of(line, evidence, ruling) == line.quantity } {
+  claim if succeeds and every line in statement.lines {
+    arrived_of(line, evidence, ruling.missing) == line.quantity
+  } {
     result.amount == (result.overcharge?.excess else 0)
   }
 
   // A customer who got nothing pays nothing.
-  claim if succeeds and every line in statement.lines { arrived_of(line, evidence, ruling) == 0 } {
+  claim if succeeds
+      and every line in statement.lines { arrived_of(line, evidence, ruling.missing) == 0 } {
     result.amount == paid_in_all
   }
 
   // Any other customer pays for the delivery, and for what arrived at its discounted price.
-  claim if succeeds and any line in statement.lines { arrived_of(line, evidence, ruling) > 0 } {
+  claim if succeeds
+      and any line in statement.lines { arrived_of(line, evidence, ruling.missing) > 0 } {
     what_arrived(evidence, ruling.missing) returns counted
+      and counts_what_arrived(counted, evidence, ruling.missing)
       and result.amount == max(
         paid_in_all
           - statement.delivery_fee
@@ -73,16 +99,33 @@ spec fn records_settle(evidence: Evidence) -> Bool {
 }
 
 // How many of a line's items count as having arrived.
-spec fn arrived_of(line: Line, evidence: Evidence, ruling: Ruling) -> Int {
-  if ruling.missing is some(ruled) and not records_settle(evidence) {
+spec fn arrived_of(line: Line, evidence: Evidence, missing: Missing?) -> Int {
+  if missing is some(ruled) and not records_settle(evidence) {
     line.quantity - delivery.ruled_missing(line, ruled)
   } else {
     delivery.delivered(line, evidence.sources)
   }
 }
 
+spec fn counts_what_arrived(tallies: [Tally], evidence: Evidence, missing: Missing?) -> Bool {
+  lines = evidence.statement.lines
+  tallies.size == lines.size and every i, tally in tallies {
+    tally.item == lines[i].item
+      and tally.unit_price == lines[i].unit_price
+      and tally.arrived == arrived_of(lines[i], evidence, missing)
+      and tally.arrived + tally.missing == lines[i].quantity
+  }
+}
+
 // A person's word only counts where the records leave the matter open.
 fn what_arrived(evidence: Evidence, missing: Missing?) -> List<Tally> {
+  claim if succeeds { counts_what_arrived(result, evidence, missing) }
+  claim if succeeds and missing is some(word) {
+    every i, tally in result {
+      tally.missing == delivery.ruled_missing(evidence.statement.lines[i], word)
+    }
+  }
+
   stated = missing else return as_recorded(evidence)
   ruled = delivery.as_ruled(evidence.statement.lines, stated)
   recorded = as_recorded(evidence) catch reason {
@@ -102,6 +145,14 @@ fn what_arrived(evidence: Evidence, missing: Missing?) -> List<Tally> {
 
 // Fails with a Concern unless the records alone settle what arrived.
 fn as_recorded(evidence: Evidence) -> List<Tally> {
+  claim if succeeds {
+    records_settle(evidence) and counts_what_arrived(result, evidence, none)
+  }
+
+  claim if records_settle(evidence) {
+    succeeds or fails Concern.item_billed_twice(_) | Concern.empty_bill
+  }
+
   bill = evidence.statement
   tallies = match evidence.sources {
     :both(ticket, trip) => delivery.reconcile(bill.lines, ticket, trip)

@@ -97,6 +97,8 @@ pub fn food_cost(tallies: [Tally], discounts: [Discount]) -> FoodCost {
 
 // Returns the bill's total, which doesn't depend on what arrived.
 pub fn billed(bill: Statement) -> Int {
+  claim if succeeds { result == total_billed(bill) }
+
   var food: Piasters = 0
   for line in bill.lines { food = in_range(food + line.quantity * line.unit_price) }
 
@@ -106,6 +108,12 @@ pub fn billed(bill: Statement) -> Int {
   }
 
   food + bill.delivery_fee
+}
+
+pub spec fn total_billed(bill: Statement) -> Int {
+  bill.lines.sum(line => line.quantity * line.unit_price)
+    - bill.discounts.sum(discount => discount.amount)
+    + bill.delivery_fee
 }
 
 spec fn arrived_at_menu_price(tallies: [Tally]) -> Int {

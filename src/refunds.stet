@@ -182,6 +182,11 @@ fn toward_overcharge(
   payments: [Payment],
   overcharged: Overcharge?,
 ) -> List<Piasters> {
+  claim result.size == payments.size and result.sum() <= owed
+  claim every at, payment in payments {
+    result[at] <= max(payment.amount - from_others(payment), 0)
+  }
+
   var amounts = List<Piasters>.filled(payments.size, 0)
   ruled = overcharged else return amounts
 
