@@ -4,8 +4,10 @@
 - Should the evidence list an item that a source reports but that wasn't billed? For now it has only
   the bill's lines, since a ruling can name no others. The reason names the first such item.
 - Which reason should an entry give if its ruling doesn't fit and another reason stands too? For now
-  a service or a journal that fails comes first. The misfit comes before any reason that a ruling
-  could settle.
+  a service or a journal that fails comes first, and the misfit comes before any reason that a
+  ruling could settle.
+- Should a ruling be refused if a source has no record of any order in the list? A wrong address
+  gets a 404 for each, which hides records that would contradict the ruling. For now it's accepted.
 
 ## Rules that must always hold
 1. No customer gets back more than they paid, in whole piasters, by any one way of paying.

@@ -34,7 +34,7 @@ pub fn assess(evidence: Evidence, ruling: Ruling) -> Loss {
     }
   }
 
-  // Money that was paid beyond the bill needs a ruling of its own, which has to fit.
+  // An order is ruled overcharged just when more was paid than billed, and by that much.
   claim if succeeds {
     (paid_in_all > pricing.total_billed(statement)) == not ruling.overcharged.is_empty()
   }

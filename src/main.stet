@@ -23,7 +23,9 @@ data Options {
   time_limit: TimeLimit = 15m,  // start no check or wait after this long, not counting the waits
 }
 
-Options is cli.Cli { orders as "ORDERS", journal as "JOURNAL" }
+Options is cli.Cli {
+  orders as "ORDERS", journal as "JOURNAL", rulings as "--rulings FILE"
+}
 
 type Jobs = Int where it >= 1
 type Wait = Duration where it > 0s
