@@ -13,7 +13,15 @@ pub data Ruling { missing: Missing? = none, overcharged: Set<Id> = Set() }
 pub type Rulings = Map<Id, Ruling>
 
 // An order with no lines has a ruling that says nothing.
-pub fn ruling_on(order: Id, rulings: Rulings) -> Ruling { rulings.get(order) else Ruling {} }
+pub fn ruling_on(order: Id, rulings: Rulings) -> Ruling {
+  claim if rulings.get(order) is some(given) {
+    identical(result, given)
+  } else {
+    result.missing is none and result.overcharged.is_empty()
+  }
+
+  rulings.get(order) else Ruling {}
+}
 
 pub table Mistake | message: Str {
   malformed       | "isn't a ruling"
