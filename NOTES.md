@@ -1,13 +1,11 @@
 # Notes
 
 ## Open questions
-- Should the evidence list an item that a source reports but that wasn't billed? For now it has only
-  the bill's lines, since a ruling can name no others. The reason names the first such item.
-- Which reason should an entry give if its ruling doesn't fit and another reason stands too? For now
-  a service or a journal that fails comes first, and the misfit comes before any reason that a
-  ruling could settle.
-- Should a ruling be refused if a source has no record of any order in the list? A wrong address
-  gets a 404 for each, which hides records that would contradict the ruling. For now it's accepted.
+- What should `--round-up` do where the next whole pound is more than the customer paid, as when
+  nothing arrived of a bill of 145.50 EGP? Rule 1 forbids it. For now the extra stops at what was
+  paid, so that order gets 145.50 EGP, and a loss of 43.34 EGP out of 43.50 EGP gets 43.50 EGP.
+- Should a share still be sent once the other refunds cover the loss, so that it holds only extra?
+  For now it is, since an order keeps the amounts that it began with. The order is repaid either way.
 
 ## Rules that must always hold
 1. No customer gets back more than they paid, in whole piasters, by any one way of paying.
@@ -22,6 +20,9 @@
    Otherwise the run refuses to start.
 7. A ruling never overrides records that alone settle what arrived.
 8. Rules 1 and 2 hold however the rulings change between runs.
+9. An order's extra is never negative, and is always less than one pound.
+10. An order that no run has rounded gets the same refunds and entry as if there were no
+    `--round-up`.
 
 ## Other rules
 - Sources disagree when the restaurant's count of what it handed over isn't the courier's count of
@@ -51,6 +52,14 @@
 - The rest of a refund is split in proportion to what's then left of each payment. A declined share
   isn't tried again or moved to another payment. The other shares still go, and the order needs a
   person.
+- `--round-up` rounds an order's whole loss once, with any overcharge, and that amount is split as a
+  loss is. There's no extra if others' refunds, done or pending, already cover the loss itself.
+- The extra is fixed when an order's refunds begin. Giving or dropping the option later changes no
+  amount, and isn't changed records.
+- A rounded order is repaid once the done refunds cover its true loss. A share that's still to go is
+  waited for and repeated like any other, unless the split has changed, as after a refund by hand.
+- Only the journal remembers an extra. If it has no plan for an order that this program has begun to
+  refund, the rest is only rounded with `--round-up`, and if the unrounded split doesn't fit.
 - Unless a person has ruled on what's missing, an order needs one if the restaurant or the courier
   has no record of it or hasn't closed it, or if cash was collected but nothing was delivered.
 - Unless it's ruled overcharged, so does one where more was paid than billed.
@@ -59,6 +68,12 @@
 - So does a bill with no items, an item on two lines, or a discount worth more than it covers.
 - A ruling that says the same as records that settle what arrived fits. One with only `overcharged`
   lines says nothing about what arrived.
+- The evidence has only the bill's lines. If a source reports items that weren't billed, the reason
+  names the first.
+- If a ruling doesn't fit and another reason stands too, a service or a journal that fails comes
+  first, and the misfit comes before any reason that a ruling could settle.
+- A source with no record of any listed order refuses no ruling, since a list of orders that were
+  never dispatched looks just like that.
 - A line isn't a ruling if its order or payment isn't a well-formed id, or if its count isn't plain
   digits. Its words are in lower case, and it can't end in a comment.
 - If the loss or its split changes after refunds have begun, nothing more is sent, and the order
