@@ -5,10 +5,13 @@ import ./money { Piasters }
 import ./overcharge { Overcharge }
 import ./records { Id, Method, Payment, Payments, Refund }
 
-// The part of a loss that goes back to one payment.
+// The part of a loss, and of any extra, that goes back to one payment.
 pub data Share { payment: Id, method: Method, amount: Piasters }
 
-pub data Plan { loss: Piasters, shares: List<Share> }
+// What goes back beyond a loss, to round it up.
+pub type Extra = Int where 0 <= it < 100
+
+pub data Plan { loss: Piasters, shares: List<Share>, extra: Extra = 0 }
 
 // `unsent` has the plan's shares that the payment service doesn't list.
 pub type Step = settled | send(plan: Plan, unsent: List<Share>)
@@ -59,13 +62,14 @@ pub spec fn is_safe(share: Share, payments: [Payment]) -> Bool {
   }
 }
 
-// `earlier` is the plan that refunds were begun under, if any were. Fails with a Concern if the
-// order isn't settled and there's nothing safe to send.
+// `earlier` is the plan that refunds were begun under, if any were, and then `round_up` is ignored.
+// Fails with a Concern if the order isn't settled and there's nothing safe to send.
 pub fn next_step(
   loss: Piasters,
   payments: Payments,
   earlier: Plan?,
   overcharged: Overcharge? = none,
+  round_up: Bool = false,
 ) -> Step {
   require loss <= payments.sum(payment => payment.amount)
 
@@ -80,17 +84,18 @@ pub fn next_step(
     }
   }
 
-  // Nor more than was lost.
-  claim if succeeds and result is :send(_, unsent) {
-    payments.sum(payment => committed(payment)) + unsent.sum(share => share.amount) <= loss
+  // Nor more than was lost, apart from the extra.
+  claim if succeeds and result is :send(plan, unsent) {
+    payments.sum(payment => committed(payment)) + unsent.sum(share => share.amount)
+      <= loss + plan.extra
   }
 
-  // The plan is for all of the loss that others haven't refunded, and never changes once it's
-  // begun.
+  // The plan is for all of the loss and the extra that others haven't refunded, and never changes
+  // once it's begun.
   claim if succeeds and result is :send(plan, unsent) {
     plan.loss == loss
       and plan.shares.sum(share => share.amount) + payments.sum(payment => from_others(payment))
-        == loss
+        == loss + plan.extra
       and (every share in unsent { plan.shares.has(share) })
       and (earlier is none or earlier == plan)
   }
@@ -117,7 +122,9 @@ pub fn next_step(
     return :settled
   }
 
-  amounts = divide(loss, payments, overcharged)
+  extra = earlier?.extra else if round_up { extra_for(loss, payments, overcharged) } else { 0 }
+  due = with_extra(loss, extra, payments) else fail Concern.records_changed
+  amounts = divide(due, payments, overcharged)
   var shares = List<Share>(), unsent = List<Share>()
   for at, payment in payments {
     invariant every share in unsent { is_safe(share, payments) }
@@ -147,11 +154,37 @@ pub fn next_step(
     }
   }
 
-  plan = Plan { loss, shares }
+  plan = Plan { loss, shares, extra }
   if earlier is some(begun) and begun != plan { fail Concern.records_changed }
   if unsent.is_empty() { fail what_holds_up(payments) }
 
   :send(plan, unsent)
+}
+
+// Returns what takes a loss to the next whole pound, or to all that was paid if that's less.
+fn extra_for(loss: Piasters, payments: [Payment], overcharged: Overcharge?) -> Extra {
+  proved require loss <= payments.sum(payment => payment.amount)
+
+  if payments.sum(payment => refunded_by_others(payment)) >= loss { return 0 }
+  if was_begun_with(divide(loss, payments, overcharged), payments) { return 0 }
+
+  paid: Int = payments.sum(payment => payment.amount)
+  min(loss.round_up(100), paid) - loss
+}
+
+// Even if the journal has no plan, the service may list refunds that this program began.
+fn was_begun_with(amounts: [Piasters], payments: [Payment]) -> Bool {
+  for at, payment in payments {
+    if has_ours(payment) and requested_by_us(payment) != amounts[at] { return false }
+  }
+
+  payments.any(payment => has_ours(payment))
+}
+
+// Returns none if the payments can't hold that much, as when they've changed since it was planned.
+fn with_extra(loss: Piasters, extra: Extra, payments: [Payment]) -> Piasters? {
+  if loss + extra > payments.sum(payment => payment.amount) { return none }
+  Piasters.of(loss + extra)
 }
 
 // Divides what others haven't refunded among the payments. An overcharge comes first, and the rest
@@ -205,11 +238,10 @@ fn toward_overcharge(
 // A ruling can change a plan's split and not its loss. A later refund by hand changes the split
 // too, and may finish the job, but then the shares no longer add up to the same.
 fn has_overcharge_moved(begun: Plan, payments: [Payment], overcharged: Overcharge?) -> Bool {
-  proved require begun.loss <= payments.sum(payment => payment.amount)
-
   if overcharged is none { return false }
 
-  amounts = divide(begun.loss, payments, overcharged)
+  due = with_extra(begun.loss, begun.extra, payments) else return false
+  amounts = divide(due, payments, overcharged)
   amounts.sum() == begun.shares.sum(share => share.amount) and begun.shares.any(share => {
     payments.find_where(payment => payment.id == share.payment) is not some(at)
       or amounts[at] != share.amount

@@ -218,3 +218,95 @@ test "what's owed goes to the allotments first, and the rest is in proportion to
     expect first[at] <= amount <= charges[at].left
   }
 }
+
+// ## Rounding up
+
+fn rounded_plan() -> Plan {
+  Plan { loss: 3934, shares: [share(:card, 3000), share(:voucher, 1000)], extra: 66 }
+}
+
+fn unrounded_plan() -> Plan {
+  Plan { loss: 3934, shares: [share(:card, 2950), share(:voucher, 984)] }
+}
+
+test "a loss is rounded up once, and that amount is split" {
+  (loss, extra) = each((3901, 99), (3934, 66), (3999, 1), (4000, 0))
+  plan = Plan { ..rounded_plan(), loss, extra }
+  expect next_step(loss, card_and_voucher([]), none, round_up: true) == :send(plan, plan.shares)
+  expect next_step(0, card_and_voucher([]), none, round_up: true) == :settled
+}
+
+test "the extra stops at what was paid" {
+  (loss, extra) = each((4350, 0), (4334, 16))
+  plan = Plan { loss, shares: [share(:card, 4350)], extra }
+  expect next_step(loss, [paid_by(:card, 4350)], none, round_up: true) == :send(plan, plan.shares)
+}
+
+test "the largest loss can be rounded up" {
+  payments: Payments = [paid_by(:card, 1_000_000_000), paid_by(:cash, 1_000_000_000)]
+  expect next_step(999_999_901, payments, none, round_up: true) is :send(plan, _)
+    and plan.shares == [share(:card, 500_000_000), share(:cash, 500_000_000)]
+}
+
+test "others' refunds count toward the rounded amount, and leave no extra if they cover the loss" {
+  nearly = card_and_voucher([by_hand(3933, each(:done, :pending)), by_hand(100, :declined)])
+  expect next_step(3934, nearly, none, round_up: true) is :send(plan, _)
+    and plan == Plan { loss: 3934, shares: [share(:card, 42), share(:voucher, 25)], extra: 66 }
+
+  amount = each(3934, 3950, 4000)
+  done = card_and_voucher([by_hand(amount, :done)])
+  expect next_step(3934, done, none, round_up: true) == :settled
+  pending = card_and_voucher([by_hand(amount, :pending)])
+  expect next_step(3934, pending, none, round_up: true) fails Concern.refund_pending
+}
+
+test "a plan that was begun is kept, with or without the option" {
+  plan = each(rounded_plan(), unrounded_plan())
+  round_up = each(true, false)
+  expect next_step(3934, card_and_voucher([]), plan, none, round_up) == :send(plan, plan.shares)
+
+  payments = card_and_voucher([ours(plan.shares[0].amount, :done)])
+  expect next_step(3934, payments, plan, none, round_up) == :send(plan, [plan.shares[1]])
+}
+
+test "without the earlier plan, the option follows the refunds that were begun" {
+  plan = each(rounded_plan(), unrounded_plan())
+  payments = card_and_voucher([ours(plan.shares[0].amount, :done)])
+  expect next_step(3934, payments, none, round_up: true) == :send(plan, [plan.shares[1]])
+  if plan.extra > 0 {
+    expect next_step(3934, payments, none) fails Concern.records_changed
+  }
+}
+
+test "a loss that changes counts as changed records, even if it rounds to the same pound" {
+  expect next_step(
+    each(3935, 4000),
+    card_and_voucher([]),
+    rounded_plan(),
+    round_up: true,
+  ) fails Concern.records_changed
+}
+
+test "so do payments that can no longer hold the extra" {
+  expect next_step(3934, [paid_by(:card, 3950)], rounded_plan()) fails Concern.records_changed
+}
+
+test "a person can finish a rounded order by covering its true loss" {
+  payments = card_and_voucher([ours(3000, :done), by_hand(934, :done)])
+  expect next_step(3934, payments, rounded_plan()) == :settled
+}
+
+test "a rounded overcharge that moves counts as changed records, even once it's repaid" {
+  to_card = Overcharge { excess: 2950, payments: ["card-1"] }
+  plan = Plan { loss: 2950, shares: [share(:card, 2983), share(:voucher, 17)], extra: 50 }
+  expect next_step(2950, card_and_voucher([]), none, to_card, true) == :send(plan, plan.shares)
+
+  payments: Payments = [
+    Payment { ..paid_by(:card, 9000), refunds: [ours(2983, :done)] },
+    Payment { ..paid_by(:voucher, 3000), refunds: [ours(17, :done)] },
+  ]
+  expect next_step(2950, payments, plan, to_card) == :settled
+
+  to_voucher = Overcharge { excess: 2950, payments: ["voucher-1"] }
+  expect next_step(2950, payments, plan, to_voucher) fails Concern.records_changed
+}

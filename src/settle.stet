@@ -125,7 +125,8 @@ fn make_good(
   }
 
   // What's sent is a share of the plan that was last saved, and that plan is for the loss that the
-  // records show. With everyone's refunds so far, all that it has outstanding fits in that loss.
+  // records show. With everyone's refunds so far, all that it has outstanding fits in that loss
+  // and its extra.
   claim before Services.refund(_, _, share) {
     last Journal.save(_, saved, record) returned _
       and saved == order
@@ -138,7 +139,7 @@ fn make_good(
           and plan.loss == lost.amount
           and evidence.statement.payments.sum(payment => refunds.committed(payment))
               + record.outstanding.sum(owed => owed.amount)
-            <= lost.amount
+            <= lost.amount + plan.extra
       }
   }
 
