@@ -18,6 +18,7 @@ data Options {
   orders: cli.File,
   journal: cli.File,
   rulings: cli.File?,  // what a person has ruled was missing or overcharged, one fact to a line
+  round_up: Bool,  // round each order's loss up to a whole pound, but never past what was paid
   jobs: Jobs = 16,  // work on this many orders at once
   wait: Wait = 45s,  // how long an uncertain refund is given to show up, before it's repeated
   time_limit: TimeLimit = 15m,  // start no check or wait after this long, not counting the waits
@@ -84,7 +85,7 @@ fn main() -> u8 {
     deadline: started + options.time_limit,
   }
 
-  entries = settle.settle_all(apis, log, orders, ruled, pace)
+  entries = settle.settle_all(apis, log, orders, ruled, options.round_up, pace)
   io.write_stdout(account.render(entries)) catch e {
     return io.report(account_lost, "makegood: can't print the account, so run this again: {e}")
   }

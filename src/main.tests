@@ -1163,6 +1163,174 @@ test "three people can start at once with different rulings" {
   })
 }
 
+// ## Rounding up
+
+const rounding = "orders journal --round-up"
+
+// With 20 pounds off, the bill is 145 pounds, and the missing feteer cost 43.34.
+fn odd_dinner(payments: [Payment]) -> Order {
+  var order = dinner(2, 0, payments)
+  order.statement.discounts[0].amount = 2000
+  order
+}
+
+fn odd_readme_dinner() -> Order {
+  odd_dinner([paid_by(:card, 11_600), paid_by(:voucher, 2900)])
+}
+
+fn refund_card_by_hand(amount: Int) {
+  var order = copy Peers.orders["A1"]
+  order.statement.payments[0].refunds.push(Refund { key: none, amount, status: :done })
+  Peers.add("A1", order)
+}
+
+const rounded_entry = """
+  A1: repaid
+    lost 43.34 EGP, for 1 x feteer
+    rounded up by 0.66 EGP
+    returned 35.20 EGP to the card (card-1)
+    returned 8.80 EGP to the voucher (voucher-1)
+  """
+
+const unrounded_entry = """
+  A1: repaid
+    lost 43.34 EGP, for 1 x feteer
+    returned 34.67 EGP to the card (card-1)
+    returned 8.67 EGP to the voucher (voucher-1)
+  """
+
+test "the first run decides whether an order is rounded up" {
+  Peers.add("A1", odd_readme_dinner())
+  (first, second, entry) =
+    each((rounding, command, rounded_entry), (command, rounding, unrounded_entry))
+  with_list("A1\n", () => {
+    run = run_command(first)
+    expect run.exit_code == 0 and entry_in(run) == entry
+
+    since = checkpoint()
+    expect run_command(second) == run and since.outgoing_calls("POST").is_empty()
+  })
+}
+
+test "a rounded order that's cut short is finished by a run without the option" {
+  Peers.add("A1", odd_readme_dinner())
+  Peers.next_errors["voucher-1"] = 0  // The request is lost.
+  with_list("A1\n", () => {
+    first = start_command(rounding)
+    wait(1s)
+    first.signal(:kill)
+    _ = first.wait_for_exit(1s)
+    expect Peers.returned("A1") == [3520, 0]
+
+    since = checkpoint()
+    run = run_command(command)
+    expect run.exit_code == 0 and entry_in(run) == rounded_entry
+    expect run.stderr.contains("waiting 45s") and payment_calls(since) == "GET GET POST"
+  })
+}
+
+test "an order that was begun in a journal from before --round-up keeps its amounts" {
+  var order = odd_readme_dinner()
+  refund = Refund { key: "makegood:A1:card-1", amount: 3467, status: :done }
+  order.statement.payments[0].refunds.push(refund)
+  Peers.add("A1", order)
+  with_list("A1\n", () => {
+    card = `{"payment": "card-1", "method": "card", "amount": 3467}`
+    voucher = `{"payment": "voucher-1", "method": "voucher", "amount": 867}`
+    plan = "\{\"loss\": 4334, \"shares\": [{card}, {voucher}]\}"
+    write_file("journal/A1.json", "\{\"plan\": {plan}, \"outstanding\": [{voucher}]\}")
+    expect entry_in(run_command(each(command, rounding))) == unrounded_entry
+  })
+}
+
+test "a refund by hand counts toward the rounded amount" {
+  Peers.add("A1", odd_readme_dinner())
+  refund_card_by_hand(2900)
+  with_list("A1\n", () => {
+    expect entry_in(run_command(rounding)) == """
+      A1: repaid
+        lost 43.34 EGP, for 1 x feteer
+        rounded up by 0.66 EGP
+        returned 29.00 EGP to the card (card-1)
+        returned 11.25 EGP to the card (card-1)
+        returned 3.75 EGP to the voucher (voucher-1)
+      """
+  })
+}
+
+test "a loss that was covered by hand gets no extra" {
+  Peers.add("A1", odd_readme_dinner())
+  refund_card_by_hand(4334)
+  with_list("A1\n", () => {
+    since = checkpoint()
+    expect entry_in(run_command(rounding)) == """
+      A1: repaid
+        lost 43.34 EGP, for 1 x feteer
+        returned 43.34 EGP to the card (card-1)
+      """
+    expect since.outgoing_calls("POST").is_empty()
+  })
+}
+
+test "an overcharge is rounded up along with the rest of the loss" {
+  card = paid_by(:card, 14_500)
+  Peers.add("A1", odd_dinner([card, Payment { ..card, id: "card-2" }]))
+  with_list("A1\n", () => {
+    write_file("rulings", "A1 overcharged card-2")
+    for run in [rounding, command] {
+      expect entry_in(run_command("{run} --rulings rulings")) == """
+        A1: repaid
+          on a person's ruling
+          lost 188.34 EGP, for 1 x feteer, an overcharge of 145.00 EGP
+          rounded up by 0.66 EGP
+          returned 44.00 EGP to the card (card-1)
+          returned 145.00 EGP to the card (card-2)
+        """
+    }
+  })
+}
+
+test "a loss of whole pounds, of nothing or of all that was paid gets no extra" {
+  Peers.add("A1", readme_dinner())
+  Peers.add("A2", dinner(2, 1, [paid_by(:card, 13_500)]))
+  var undelivered = dinner(0, 0, [paid_by(:card, 13_550)])
+  undelivered.statement.delivery_fee = 1550
+  Peers.add("A3", undelivered)
+  with_list("A1\nA2\nA3\n", () => {
+    expect run_command(rounding).stdout == repaid_entry("A1") + """
+      A2: fine
+      A3: repaid
+        lost 135.50 EGP, for 1 x feteer, 2 x koshari
+        returned 135.50 EGP to the card (card-1)
+      3 orders: 2 repaid, 1 fine, 0 needing a person
+
+      """
+  })
+}
+
+test "an order that needs a person shows its extra, unless it has no loss or changed records" {
+  Peers.add("A1", odd_readme_dinner())
+  Peers.next_errors["card-1"] = 403
+  with_list("A1\n", () => {
+    expect entry_in(run_command(rounding)) == """
+      A1: needs a person: the payment service refused a request, with 403
+        lost 43.34 EGP, for 1 x feteer
+        rounded up by 0.66 EGP
+        returned 8.80 EGP to the voucher (voucher-1)
+        unconfirmed 35.20 EGP to the card (card-1)
+      """
+
+    set_peer("courier", :status(401))
+    unassessed = run_command(rounding).stdout
+    expect not unassessed.contains("lost") and not unassessed.contains("rounded")
+
+    set_peer("courier", :ok)
+    refund_card_by_hand(100)
+    changed = run_command(rounding).stdout
+    expect changed.starts_with("{records_changed}  lost 43.34") and not changed.contains("rounded")
+  })
+}
+
 // ## A service that hangs
 
 // Returns the services that standard error says aren't responding, as often as it says so.
@@ -1672,6 +1840,20 @@ test "rulings that can't be read stop the run before any call" {
     run = run_command("{command} --rulings {file}")
     expect run.exit_code == 2 and run.stdout == "" and run.stderr.contains(file)
     expect since.outgoing_calls("").is_empty()
+  })
+}
+
+test "--round-up takes no value, and hides no other mistake" {
+  (list, arguments, complaint) = each(
+    ("A1\n#10432\n", rounding, "line 2 of the list isn't an order's id"),
+    ("A1\n", "--round-up {command} --rulings rulings", "line 2 of the rulings isn't a ruling"),
+    ("A1\n", "{rounding} 5", "too many arguments"),
+    ("A1\n", "{rounding} --jobs 0", "--jobs must be at least 1"),
+  )
+  stated = "A1 missing 1 x feteer\nA1 round up\n"
+  scenarios.run(main, autostart: false, files: [("orders", list), ("rulings", stated)], () => {
+    run = run_command(arguments)
+    expect run.exit_code == 2 and run.stdout == "" and run.stderr.contains(complaint)
   })
 }
 

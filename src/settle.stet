@@ -29,22 +29,24 @@ pub fn settle_all(
   log: Journal,
   orders: [Id],
   ruled: Rulings,
+  round_up: Bool,
   pace: Pace,
 ) -> List<Entry> {
   claim result.size == orders.size and every at, entry in result { entry.order == orders[at] }
   claim every entry in result {
     (entry.outcome is :needs_person(:not_reached) and entry.findings.payments is none)
-      or any visit(_, _, _, _, _) returned visited { visited == entry }
+      or any visit(_, _, _, _, _, _) returned visited { visited == entry }
   }
 
   // Whatever the time limit, a visit that may repeat a refund comes after a whole wait.
-  claim before visit(_, _, _, _, may_repeat) {
+  claim before visit(_, _, _, _, _, may_repeat) {
     if may_repeat { last pause(length) returned some(_) and length == pace.wait }
   }
 
   var deadline = pace.deadline
   var entries = tasks.map(orders, max_tasks: pace.jobs, order => {
-    if has_passed(deadline) { not_reached(order) } else { visit(apis, log, order, ruled, false) }
+    if has_passed(deadline) { return not_reached(order) }
+    visit(apis, log, order, ruled, round_up, may_repeat: false)
   })
 
   for round in 0..rounds_that_repeat + 1 {
@@ -61,7 +63,7 @@ pub fn settle_all(
     may_repeat = round < rounds_that_repeat
     entries = tasks.map(entries, max_tasks: pace.jobs, entry => {
       if is_in_doubt(entry.outcome) and not has_passed(deadline) {
-        visit(apis, log, entry.order, ruled, may_repeat)
+        visit(apis, log, entry.order, ruled, round_up, may_repeat)
       } else {
         entry
       }
@@ -88,15 +90,22 @@ fn is_in_doubt(outcome: Outcome) -> Bool {
     is :needs_person(:no_answer(_, _) | :refund_unconfirmed | :refund_pending | :refund_vanished)
 }
 
-fn visit(apis: Services, log: Journal, order: Id, ruled: Rulings, may_repeat: Bool) -> Entry {
+fn visit(
+  apis: Services,
+  log: Journal,
+  order: Id,
+  ruled: Rulings,
+  round_up: Bool,
+  may_repeat: Bool,
+) -> Entry {
   claim result.order == order
   claim result.outcome is :needs_person(_)
-    or any make_good(_, _, settled, _, _, _) returned outcome {
+    or any make_good(_, _, settled, _, _, _, _) returned outcome {
       settled == order and outcome == result.outcome
     }
 
   var findings = Findings { has_ruling: ruled.has(order) }
-  outcome = make_good(apis, log, order, ruled, may_repeat, edit findings) catch reason {
+  outcome = make_good(apis, log, order, ruled, round_up, may_repeat, edit findings) catch reason {
     Outcome.needs_person(reason)
   }
 
@@ -109,6 +118,7 @@ fn make_good(
   log: Journal,
   order: Id,
   ruled: Rulings,
+  round_up: Bool,
   may_repeat: Bool,
   edit findings: Findings,
 ) -> Outcome {
@@ -228,8 +238,9 @@ fn make_good(
 
   findings.loss = lost
 
-  :send(plan, unsent) = refunds.next_step(lost.amount, payments, record.plan, lost.overcharge)
-    else return if lost.amount == 0 { :fine } else { :repaid }
+  :send(plan, unsent) = refunds.next_step(
+    lost.amount, payments, record.plan, lost.overcharge, round_up,
+  ) else return if lost.amount == 0 { :fine } else { :repaid }
 
   // Money that the service no longer lists may still have reached the customer.
   forgotten = sightings.beyond(record.seen, sightings.listed(payments))

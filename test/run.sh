@@ -3,6 +3,7 @@
 set -eu
 
 "$PROGRAM" --help | grep -q PAYMENT_URL
+"$PROGRAM" --help | grep -q -e --round-up
 
 echo A1 > orders
 code=0
