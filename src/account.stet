@@ -17,10 +17,16 @@ pub data Findings {
   evidence: Evidence? = none,       // only kept if a person has to rule on it
   payments: List<Payment>? = none,  // none if they couldn't be read
   plan: Plan? = none,
-  seen: List<Sighting> = [],  // the refunds that the journal knows of
+  seen: List<Sighting> = [],      // the refunds that the journal knows of
+  extra_holdup: Concern? = none,  // why a repaid order hasn't had all of its extra
 }
 
 pub data Entry { order: Id, outcome: Outcome, findings: Findings }
+
+// Returns what kept the order from getting all that it's due.
+pub fn Entry.holdup(self) -> Concern? {
+  if @outcome is :needs_person(reason) { reason } else { @findings.extra_holdup }
+}
 
 pub fn render(entries: [Entry]) -> Text {
   var text = ""
@@ -60,7 +66,7 @@ fn Entry.lines(self) -> List<Text> {
   }
 
   // Whoever takes the order over has to know of any money that may have gone.
-  if @outcome is :needs_person(_) {
+  if @holdup() is not none {
     for refund in @unconfirmed(payments) {
       lines.push(refund_line("unconfirmed", refund.amount, refund.method, refund.payment))
     }

@@ -1331,6 +1331,72 @@ test "an order that needs a person shows its extra, unless it has no loss or cha
   })
 }
 
+// The card's share of 43.55 covers the loss, so the voucher's 0.45 is all extra.
+fn small_voucher_dinner() -> Order { odd_dinner([paid_by(:card, 14_352), paid_by(:voucher, 148)]) }
+
+const covered_by_card = """
+  A1: repaid
+    lost 43.34 EGP, for 1 x feteer
+    rounded up by 0.66 EGP
+    returned 43.55 EGP to the card (card-1)
+  """
+
+test "a share that holds only extra is checked and repeated like any other" {
+  Peers.add("A1", small_voucher_dinner())
+  Peers.next_errors["voucher-1"] = 503
+  with_list("A1\n", () => {
+    since = checkpoint()
+    expect entry_in(run_command(rounding))
+      == "{covered_by_card}\n  returned 0.45 EGP to the voucher (voucher-1)"
+    expect payment_calls(since) == "GET POST POST GET POST"
+    expect_repeats_were_checked(since, "A1")
+  })
+}
+
+test "an order is repaid while only extra is held up, and a later run sends that once" {
+  Peers.add("A1", small_voucher_dinner())
+  (status, options) = each((403, ""), (503, "--time-limit 1s"))
+  Peers.next_errors["voucher-1"] = status
+  unconfirmed = "{covered_by_card}\n  unconfirmed 0.45 EGP to the voucher (voucher-1)"
+  with_list("A1\n", () => {
+    set_peer("courier", :slow(2s))
+    since = checkpoint()
+    for run in [run_command("{rounding} {options}"), run_command("{command} --time-limit 1s")] {
+      expect run.exit_code == 0 and entry_in(run) == unconfirmed
+    }
+
+    card_only = copy Peers.orders["A1"]
+    expect run_command(command).exit_code == 0 and Peers.returned("A1") == [4355, 45]
+    expect_repeats_were_checked(since, "A1")
+
+    Peers.add("A1", card_only)  // The service forgets it.
+    expect entry_in(run_command(rounding)) == unconfirmed and Peers.returned("A1") == [4355, 0]
+  })
+}
+
+test "a share that holds only extra isn't sent after a refund by hand" {
+  Peers.add("A1", small_voucher_dinner())
+  Peers.next_errors["voucher-1"] = 403
+  with_list("A1\n", () => {
+    _ = run_command(rounding)
+    refund_card_by_hand(each(1, 45))
+    since = checkpoint()
+    expect run_command(rounding).exit_code == 0 and payment_calls(since) == "GET"
+  })
+}
+
+test "an order is repaid if a share that holds only extra is declined or pending" {
+  Peers.add("A1", odd_dinner([paid_by(:card, 148), paid_by(:voucher, 14_352)]))
+  Peers.card_refund_status = each(:declined, :pending)
+  with_list("A1\n", () => {
+    for _ in 0..2 {
+      run = run_command(rounding)
+      expect run.exit_code == 0 and Peers.returned("A1") == [0, 4356]
+      expect run.stdout.contains("  {Peers.card_refund_status.name} 0.44 EGP to the card")
+    }
+  })
+}
+
 // ## A service that hangs
 
 // Returns the services that standard error says aren't responding, as often as it says so.

@@ -114,15 +114,32 @@ pub fn next_step(
   }
 
   if earlier is some(begun) and begun.loss != loss { fail Concern.records_changed }
-  if payments.sum(payment => returned_to(payment)) >= loss {
-    if earlier is some(begun) and has_overcharge_moved(begun, payments, overcharged) {
-      fail Concern.records_changed
-    }
+  if covers(payments, loss) {
+    begun = earlier else return :settled
+    if has_overcharge_moved(begun, payments, overcharged) { fail Concern.records_changed }
+    if begun.extra == 0 { return :settled }
 
-    return :settled
+    // A share that holds only extra may still be due. If none can be sent, the loss is back anyway.
+    return what_to_send(loss, begun.extra, payments, earlier, overcharged) catch _ { Step.settled }
   }
 
   extra = earlier?.extra else if round_up { extra_for(loss, payments, overcharged) } else { 0 }
+  what_to_send(loss, extra, payments, earlier, overcharged)
+}
+
+// The refunds that are done, whoever made them, come to at least the loss.
+pub fn covers(payments: [Payment], loss: Piasters) -> Bool {
+  payments.sum(payment => returned_to(payment)) >= loss
+}
+
+// Fails with a Concern unless the plan still fits the records, and has a share to send.
+fn what_to_send(
+  loss: Piasters,
+  extra: Extra,
+  payments: Payments,
+  earlier: Plan?,
+  overcharged: Overcharge?,
+) -> Step {
   due = with_extra(loss, extra, payments) else fail Concern.records_changed
   amounts = divide(due, payments, overcharged)
   var shares = List<Share>(), unsent = List<Share>()

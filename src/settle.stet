@@ -6,7 +6,7 @@ import ./delivery
 import ./journal { Journal, Record }
 import ./loss { Evidence }
 import ./records { Id, Payment }
-import ./refunds { Share }
+import ./refunds { Plan, Share }
 import ./rulings { Rulings, ruling_on }
 import ./services { Services }
 import ./sightings
@@ -53,7 +53,7 @@ pub fn settle_all(
     invariant entries.size == orders.size
       and every at, entry in entries { entry.order == orders[at] }
 
-    in_doubt = entries.count(entry => is_in_doubt(entry.outcome))
+    in_doubt = entries.count(entry => is_in_doubt(entry))
     if in_doubt == 0 or has_passed(deadline) { break }
 
     Log.line("makegood: waiting {pace.wait} to check {in_doubt} of the orders again")
@@ -62,7 +62,7 @@ pub fn settle_all(
 
     may_repeat = round < rounds_that_repeat
     entries = tasks.map(entries, max_tasks: pace.jobs, entry => {
-      if is_in_doubt(entry.outcome) and not has_passed(deadline) {
+      if is_in_doubt(entry) and not has_passed(deadline) {
         visit(apis, log, entry.order, ruled, round_up, may_repeat)
       } else {
         entry
@@ -85,9 +85,9 @@ fn not_reached(order: Id) -> Entry {
   Entry { order, outcome: :needs_person(:not_reached), findings: Findings {} }
 }
 
-fn is_in_doubt(outcome: Outcome) -> Bool {
-  outcome
-    is :needs_person(:no_answer(_, _) | :refund_unconfirmed | :refund_pending | :refund_vanished)
+fn is_in_doubt(entry: Entry) -> Bool {
+  entry.holdup()
+    is some(:no_answer(_, _) | :refund_unconfirmed | :refund_pending | :refund_vanished)
 }
 
 fn visit(
@@ -244,13 +244,19 @@ fn make_good(
 
   // Money that the service no longer lists may still have reached the customer.
   forgotten = sightings.beyond(record.seen, sightings.listed(payments))
-  if not forgotten.is_empty() { fail Concern.refund_vanished }
+  if not forgotten.is_empty() {
+    return held_up(:refund_vanished, plan, payments, edit findings)
+  }
 
   if record.plan is not none {
-    if not unsent.all(share => record.outstanding.has(share)) { fail Concern.refund_vanished }
+    if not unsent.all(share => record.outstanding.has(share)) {
+      return held_up(:refund_vanished, plan, payments, edit findings)
+    }
 
     // An earlier attempt that isn't listed yet may still be on its way.
-    if not may_repeat { fail Concern.refund_unconfirmed }
+    if not may_repeat {
+      return held_up(:refund_unconfirmed, plan, payments, edit findings)
+    }
   }
 
   // This saves even a plan that was just loaded, since an earlier save may not have been synced.
@@ -260,12 +266,20 @@ fn make_good(
   failure = send_shares(apis, order, unsent, edit payments)
   findings.payments = payments
   remember(log, order, edit record, payments)
-  if failure is some(reason) { fail reason }
+  if failure is some(reason) { return held_up(reason, plan, payments, edit findings) }
 
   match refunds.next_step(lost.amount, payments, plan, lost.overcharge) {
     :settled => :repaid
     :send(_, _) => panic("every share has had an answer")
   }
+}
+
+// A share that didn't go leaves the order to a person, unless all that's missing is extra.
+fn held_up(reason: Concern, plan: Plan, payments: [Payment], edit findings: Findings) -> Outcome {
+  if plan.extra == 0 or not refunds.covers(payments, plan.loss) { fail reason }
+
+  findings.extra_holdup = reason
+  :repaid
 }
 
 spec fn is_agreed_or_ruled(order: Id, evidence: Evidence, ruled: Rulings) -> Bool {
