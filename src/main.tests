@@ -1397,6 +1397,91 @@ test "an order is repaid if a share that holds only extra is declined or pending
   })
 }
 
+// One run, what's refunded by hand before it, and the payment whose refund it has trouble with.
+data Attempt { round_up: Bool, by_hand: u16?, is_card_troubled: Bool, error: RefundError? }
+type Attempts = List<Attempt> where it.size <= 4
+
+table RefundError | status: Int {
+  unsent          | 0
+  refused         | 403
+}
+
+test "however the option comes and goes, an order gets what its first run planned" (
+  attempts: Attempts,
+  voucher: u8,
+  is_all_lost: Bool,
+) {
+  set_time_limit(120s)
+
+  // A customer who got nothing has lost all that they paid, which leaves no room for an extra.
+  lost = 4334
+  paid = if is_all_lost { lost } else { 14_500 }
+  payments = [paid_by(:card, paid - Int(voucher) * 4), paid_by(:voucher, Int(voucher) * 4)]
+  Peers.add("A1", if is_all_lost { dinner(0, 0, payments) } else { odd_dinner(payments) })
+  with_list("A1\n", () => {
+    var due: Int? = none, is_rounded = false, has_changed = false
+    for attempt in attempts {
+      unreturned =
+        min(lost - Peers.returned("A1").sum(), payments[0].amount - Peers.returned("A1")[0])
+      if attempt.by_hand is some(amount) and unreturned > 0 {
+        refund_card_by_hand(min(Int(amount) + 1, unreturned))
+        has_changed = due is not none
+      }
+
+      before = Peers.returned("A1").sum()
+      if due is none {
+        is_rounded = attempt.round_up and before < lost and not is_all_lost
+        due = if is_rounded { 4400 } else { lost }
+      }
+
+      Peers.next_errors.clear()
+      if attempt.error is some(error) {
+        Peers.next_errors[if attempt.is_card_troubled { "card-1" } else { "voucher-1" }] =
+          error.status
+      }
+
+      run = run_command(if attempt.round_up { rounding } else { command })
+      back = Peers.returned("A1").sum()
+      expect back <= (due else 0) and (run.exit_code == 0) == (back >= lost)
+      if has_changed {
+        expect back == before
+      } else if attempt.error is not some(:refused) {
+        expect back == due
+      }
+
+      is_changed = run.stdout.starts_with(records_changed)
+      expect is_changed == (has_changed and back < lost)
+      expect run.stdout.contains("rounded up by 0.66 EGP") == (is_rounded and not is_changed)
+    }
+  })
+}
+
+// The order ends with all of its rounded amounts or all of its unrounded ones, and says which.
+fn with_rival_options(race: fn()) {
+  Peers.add("A1", small_voucher_dinner())
+  with_list("A1\n", () => {
+    race()
+
+    set_peer("payment", :ok)
+    run = run_command(command)
+    wait(5m)  // Any request that's still on its way lands in this time.
+    expect run.exit_code == 0
+    expect Peers.returned("A1")
+      == if run.stdout.contains("rounded") { [4355, 45] } else { [4289, 45] }
+  })
+}
+
+test "after kills, power cuts and lost calls, dropping the option doesn't mix two plans" {
+  with_rival_options(() => { _ = simulate(() => run_command(rounding)) })
+}
+
+test "two people can start at once, with and without the option" {
+  with_rival_options(() => {
+    set_peer("payment", :flaky(30))
+    _ = simulate(only: [], () => tasks.map([rounding, command], run => run_command(run)))
+  })
+}
+
 // ## A service that hangs
 
 // Returns the services that standard error says aren't responding, as often as it says so.

@@ -1,7 +1,7 @@
 #!/usr/bin/env python3
 # Runs the built program, $PROGRAM, on a large outage over real sockets, and kills it partway. The
-# services pay whatever they're asked to, and lose some requests and some replies. Set ORDERS to
-# try another size.
+# services pay whatever they're asked to, and lose some requests and some replies. Only the run
+# that's killed has --round-up. Set ORDERS to try another size.
 import http.server
 import json
 import os
@@ -131,24 +131,43 @@ with open("rulings.txt", "w", encoding="utf-8") as rulings:
 
 options = ["--rulings", "rulings.txt", "--wait", "3s"]
 command = [os.environ["PROGRAM"], "orders.txt", "journal", *options]
-first = subprocess.Popen(command, env=settings, stderr=subprocess.DEVNULL)
+first = subprocess.Popen([*command, "--round-up"], env=settings, stderr=subprocess.DEVNULL)
 try:
     assert well_under_way.wait(300), "the first run sent too few refunds"
 finally:
     first.kill()
     first.wait()
 
+
+def was_begun(name):
+    try:
+        with open(f"journal/{name}.json") as record:
+            return json.load(record).get("plan") is not None
+    except FileNotFoundError:
+        return False
+
+
+extras = {}
+for name in filter(was_begun, orders):
+    loss, payments = orders[name]["loss"], orders[name]["orders"]["payments"]
+    extras[name] = min(-loss % 100, sum(payment["amount"] for payment in payments) - loss)
+
 second = subprocess.run(command, env=settings, capture_output=True, encoding="utf-8", timeout=600)
 assert second.returncode == 1, second.stderr[-2000:]
 
 entries = [line.split(": ") for line in second.stdout.splitlines()[:-1] if not line.startswith(" ")]
 assert [entry[0] for entry in entries] == list(orders)
+
+shown = [line for line in second.stdout.splitlines() if line.startswith("  rounded")]
+rounded = [f"  rounded up by 0.{extra:02} EGP" for extra in extras.values() if extra]
+assert shown == rounded and rounded
+
 for name, outcome, *_ in entries:
     loss, payments = orders[name]["loss"], orders[name]["orders"]["payments"]
     assert outcome == ("needs a person" if loss is None else "repaid" if loss else "fine"), name
 
     returned = [sum(refund["amount"] for refund in payment["refunds"]) for payment in payments]
-    assert sum(returned) == (loss or 0), (name, returned, loss)
+    assert sum(returned) == (loss or 0) + extras.get(name, 0), (name, returned, loss)
     for amount, payment in zip(returned, payments):
         assert amount <= payment["amount"] and len(payment["refunds"]) <= 1, name
         if payment["id"] == "p3" and loss:
