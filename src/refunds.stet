@@ -62,6 +62,13 @@ pub spec fn is_safe(share: Share, payments: [Payment]) -> Bool {
   }
 }
 
+// The extra is under a pound, and stops at the first whole pound or at all that was paid.
+pub spec fn is_rounded_up(plan: Plan, payments: [Payment]) -> Bool {
+  0 <= plan.extra < 100
+    and plan.loss + plan.extra
+      == min((plan.loss + 99) / 100 * 100, payments.sum(payment => payment.amount))
+}
+
 // `earlier` is the plan that refunds were begun under, if any were, and then `round_up` is ignored.
 // Fails with a Concern if the order isn't settled and there's nothing safe to send.
 pub fn next_step(
@@ -100,6 +107,19 @@ pub fn next_step(
       and (earlier is none or earlier == plan)
   }
 
+  // A new plan only has an extra on request, and if others have left some of the loss to refund.
+  claim if succeeds and result is :send(plan, _) and earlier is none and plan.extra != 0 {
+    round_up
+      and payments.sum(payment => from_others(payment)) < loss
+      and is_rounded_up(plan, payments)
+  }
+
+  // Nor is the request ignored, unless this program's refunds have begun.
+  claim if succeeds and result is :send(plan, _) and earlier is none and round_up {
+    is_rounded_up(plan, payments)
+      or any payment in payments { payment.refunds.any(refund => has_our_key(refund)) }
+  }
+
   // A loss that has had no refund yet is always taken up, and all of its plan is sent.
   claim if loss > 0
       and earlier is none
@@ -117,7 +137,7 @@ pub fn next_step(
   if covers(payments, loss) {
     begun = earlier else return :settled
     if has_overcharge_moved(begun, payments, overcharged) { fail Concern.records_changed }
-    if begun.extra == 0 { return :settled }
+    if begun.extra == 0 or loss == 0 { return :settled }
 
     // A share that holds only extra may still be due. If none can be sent, the loss is back anyway.
     return what_to_send(loss, begun.extra, payments, earlier, overcharged) catch _ { Step.settled }
@@ -129,6 +149,9 @@ pub fn next_step(
 
 // The refunds that are done, whoever made them, come to at least the loss.
 pub fn covers(payments: [Payment], loss: Piasters) -> Bool {
+  claim result == (payments.sum(payment => completed(payment)) >= loss)
+  claim if loss == 0 { result }
+
   payments.sum(payment => returned_to(payment)) >= loss
 }
 
@@ -191,6 +214,10 @@ fn extra_for(loss: Piasters, payments: [Payment], overcharged: Overcharge?) -> E
 
 // Even if the journal has no plan, the service may list refunds that this program began.
 fn was_begun_with(amounts: [Piasters], payments: [Payment]) -> Bool {
+  claim if result {
+    any payment in payments { payment.refunds.any(refund => has_our_key(refund)) }
+  }
+
   for at, payment in payments {
     if has_ours(payment) and requested_by_us(payment) != amounts[at] { return false }
   }

@@ -310,3 +310,8 @@ test "a rounded overcharge that moves counts as changed records, even once it's 
   to_voucher = Overcharge { excess: 2950, payments: ["voucher-1"] }
   expect next_step(2950, payments, plan, to_voucher) fails Concern.records_changed
 }
+
+test "a loss of nothing gets no extra, whatever the journal has" {
+  plan = Plan { loss: 0, shares: [share(:card, 99)], extra: 99 }
+  expect next_step(0, [paid_by(:card, 99)], plan) == :settled
+}

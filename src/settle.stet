@@ -43,6 +43,8 @@ pub fn settle_all(
     if may_repeat { last pause(length) returned some(_) and length == pace.wait }
   }
 
+  claim before make_good(round_up: may_round) { may_round == round_up }
+
   var deadline = pace.deadline
   var entries = tasks.map(orders, max_tasks: pace.jobs, order => {
     if has_passed(deadline) { return not_reached(order) }
@@ -150,6 +152,17 @@ fn make_good(
           and evidence.statement.payments.sum(payment => refunds.committed(payment))
               + record.outstanding.sum(owed => owed.amount)
             <= lost.amount + plan.extra
+      }
+  }
+
+  // A new plan has no extra, unless this run was asked to round up, and then it has just that.
+  claim before Journal.save(_, _, record) {
+    last Journal.load(_, _) returned earlier
+      and if earlier.plan is none and record.plan is some(plan) and plan.extra != 0 {
+        round_up
+          and any Services.gather(_, _, _) returned reading {
+            refunds.is_rounded_up(plan, reading.payments())
+          }
       }
   }
 
