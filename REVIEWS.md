@@ -67,3 +67,63 @@ I saw each of these. They look deliberate, or follow from the written rules, but
    same 8 of 20 orders.
 10. **A 404 lets any ruling through.** With one from the courier service, as from a wrong address,
     `A1 missing everything` returns all 135.00 EGP. This was settled in the last ticket.
+
+## 2027-01-08, a second look at the same code
+
+I looked where the review above didn't, with the same kind of services and the same A1. The code
+hasn't changed, so its bug and its ten questions still stand.
+
+**Tried**
+- 1,200 drawn orders through seven runs each, with refunds by hand that go from pending to done or
+  declined, a service that lists any earlier state, and a person who refunds what's left at the end.
+  No share went twice, and none went beyond what the refunds seen so far left owing.
+- The same, begun by the build from before `--round-up` and finished by this one on its journal.
+- SIGINT, SIGTERM and SIGHUP during a wait, closed or full outputs, and a journal that can't grow.
+- Huge option values, odd ids and journal paths, lists from pipes, odd tokens and addresses, and
+  three services with their own tokens on one host.
+- Repeated JSON keys, nulls, chunked and compressed replies, and odd item names in rulings.
+- A bill of 20,000 lines, one with 1,000 payments, and reading 300,000 orders with rulings. Each
+  took under 3s.
+
+### Bug: an overcharged order that's fully refunded still needs a person, in every later run
+
+This needs a refund by hand that's declined after the program's refunds began, and is then made to
+another payment. No money is lost.
+
+**Input.** A1 was also charged 135.00 EGP on card-2, so it lost 175.00 EGP. Every run has the same
+journal, and the same ruling, `A1 overcharged card-2`.
+
+| Run | Refunds by hand | What the program did |
+|-|-|-|
+| 1 | card-1 lists `{"key": "desk-1", "amount": 1000, "status": "pending"}` | sent 23.52 EGP to card-1, 135.00 EGP to card-2 and 6.48 EGP to voucher-1, all done |
+| 2, and later | desk-1 is `declined`, and voucher-1 lists `{"key": "desk-2", "amount": 1000, "status": "done"}` | **`needs a person: the records have changed since refunds began`**, with exit 1 |
+
+The entry's own `returned` lines come to all 175.00 EGP. Six of the drawn orders ended this way.
+
+**Right answer.** Run 2 says `repaid`, with exit 0. NOTES.md says that a later run calls an order
+with a pending refund repaid "once the refunds that are done cover the loss, whoever made them". Its
+exception is for a ruling that moves an overcharge, and this ruling never changed. The program does
+say `repaid` if there's no overcharge, if desk-2 goes to card-1, or if one more piaster is refunded.
+
+### For the owner to decide
+
+I saw each of these too. They follow from the written rules, or from a gap that README.md names.
+
+11. **A cache that ignores `no-cache` can get a customer three times what they paid.** Nothing
+    arrived, and card-1 paid all 135.00 EGP. Each refund went through but got a 504, and each check
+    got the old statement, marked `Age: 3000`. One run sent 405.00 EGP, and showed 135.00 EGP as
+    `unconfirmed`. Should a statement that says it's older than `--wait` be refused?
+12. **A discount that names an item not on the bill is shared among the rest without a word.** With
+    `"items": ["Koshari", "feteer"]` for SPEND150, all of it falls on the missing feteer, and A1 is
+    `repaid` with 20.00 EGP, not 40.00 EGP. Can such a list name items that weren't ordered? If not,
+    should the order go to a person?
+13. **A repaid order leaves out a refund that has vanished.** The program returns 40.00 EGP. Later
+    the service lists 40.00 EGP by hand, but not the program's. The entry is `repaid` with one
+    `returned` line and no `unconfirmed` one, though the journal knows of 80.00 EGP.
+14. **No ruling can name an item that's billed with a space at either end.** For `"feteer "`, the
+    entry says "the bill has no feteer" just above `billed 1 x feteer :`. Unless everything or
+    nothing is missing, the refund has to be worked out by hand.
+15. **Rounding up a double charge sends tiny refunds to payments that lost nothing.** Everything
+    arrived, and a bill of 145.50 EGP was charged again on card-2. That gets its 145.50 EGP, while
+    card-1 gets 0.40 EGP and voucher-1 gets 0.10 EGP. Those are the piasters that the ticket says
+    customers write in about.
