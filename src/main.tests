@@ -563,11 +563,12 @@ test "two refunds that look the same are both remembered" {
 }
 
 test "a pending refund by hand that's then declined hasn't vanished" {
-  Peers.add("A1", card_dinner_with(Refund { key: none, amount: 4000, status: :pending }))
+  key = each<Text?>(none, "desk-1", "")
+  Peers.add("A1", card_dinner_with(Refund { key, amount: 4000, status: :pending }))
   with_list("A1\n", () => {
     expect run_command(command).exit_code == 1
 
-    Peers.add("A1", card_dinner_with(Refund { key: none, amount: 4000, status: :declined }))
+    Peers.add("A1", card_dinner_with(Refund { key, amount: 4000, status: :declined }))
     expect run_command(command).exit_code == 0 and Peers.returned("A1") == [4000]
   })
 }
@@ -599,6 +600,32 @@ test "a refund by hand that was done isn't taken for a declined one that looks l
     Peers.add("A1", card_dinner_with(Refund { key: none, amount: 4000, status: :declined }))
     account = run_command(command).stdout
     expect Peers.returned("A1") == [0] and account.contains("  unconfirmed 40.00 EGP")
+  })
+}
+
+const declined_after_done = """
+  A1: needs a person: the payment service no longer lists a refund that it had accepted
+    lost 40.00 EGP, for 1 x feteer
+    declined 40.00 EGP to the card (card-1)
+    unconfirmed 40.00 EGP to the card (card-1)
+  """
+
+test "a refund that was done counts as unlisted while it's listed as declined, whatever its key" {
+  key = each<Text?>("desk-1", "", none, "makegood:A1:card-1")
+  done = card_dinner_with(Refund { key, amount: 4000, status: :done })
+  Peers.add("A1", done)
+  with_list("A1\n", () => {
+    since = checkpoint()
+    repaid = run_command(command)
+    expect repaid.exit_code == 0 and repaid.stdout.count("returned") == 1
+
+    Peers.add("A1", card_dinner_with(Refund { key, amount: 4000, status: :declined }))
+    run = run_command(command)
+    expect since.outgoing_calls("POST").is_empty()
+    expect run.exit_code == 1 and entry_in(run) == declined_after_done
+
+    Peers.add("A1", done)
+    expect run_command(command) == repaid
   })
 }
 
