@@ -723,6 +723,52 @@ test "nobody gets back more than they lost, whoever refunds and whatever the ser
   })
 }
 
+table HandKey | key: Str? {
+  keyless     | none
+  blank       | ""
+  named       | "desk-1"
+}
+
+// For each run, the status that's listed for each of two refunds by hand.
+type Listings = List<[RefundStatus; 2]> where it.size <= 4
+
+test "a refund that was seen done isn't paid again, whatever statuses follow" (
+  keys: [HandKey; 2],
+  is_whole: Bool,
+  listings: Listings,
+) {
+  set_time_limit(120s)
+  amounts: [Int; 2] = [1000, if is_whole { 3000 } else { 500 }]
+  with_list("A1\n", () => {
+    var was_done = [false; 2], ours = List<Refund>()
+    for statuses in listings {
+      var order = card_dinner(), gone = 0, is_any_reversed = false
+      for at, status in statuses {
+        refund = Refund { key: keys[at].key, amount: amounts[at], status }
+        order.statement.payments[0].refunds.push(refund)
+        if status is :done { was_done[at] = true }
+        if was_done[at] or status is :pending { gone += amounts[at] }
+        if was_done[at] and status is :declined { is_any_reversed = true }
+      }
+
+      order.statement.payments[0].refunds.extend(ours)
+      Peers.add("A1", order)
+      run = run_command(command)
+      sent = copy Peers.orders["A1"].statement.payments[0].refunds[2 + ours.size..]
+      total_sent = sent.sum(refund => Int(refund.amount))
+      expect sent.is_empty() or (gone + total_sent == 4000 and not is_any_reversed)
+      expect run.exit_code == 0 or total_mentioned(run.stdout) >= gone
+
+      // Nor is the rest held back, if keys tell the refunds from any others.
+      if ours.is_empty() and not is_any_reversed and not keys.has(:keyless) {
+        expect gone + total_sent == 4000
+      }
+
+      ours.extend(sent)
+    }
+  })
+}
+
 // ## Handing an order to a person
 
 const refunds_unknown = "  refunds unknown: look them up before refunding by hand\n"

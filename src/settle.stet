@@ -177,28 +177,35 @@ fn make_good(
       and if earlier.plan is not none { may_repeat and earlier.outstanding.has(share) }
   }
 
-  // Nothing is sent unless the records still list every refund that the journal has seen.
+  // Nothing is sent unless the records still list every refund that the journal has seen, and each
+  // one that it has seen done still counts toward the loss.
   claim before Services.refund(_, _, _) {
     last Journal.load(_, _) returned earlier
       and any Services.gather(_, _, _) returned reading {
         sightings.includes(sightings.listed(reading.payments()), earlier.seen)
+          and sightings.includes(sightings.standing(reading.payments()), earlier.done)
       }
   }
 
-  // A refund that's new to the journal leads to a save, whatever the other services answered.
+  // A refund that's new to the journal, or newly done, leads to a save, whatever the other services
+  // answered.
   claim after Journal.load(_, _) returned earlier {
     Journal.save called
       or every Services.gather(_, _, _) returned reading {
         sightings.includes(earlier.seen, sightings.listed(reading.payments()))
+          and sightings.includes(earlier.done, sightings.listed_as(reading.payments(), :done))
       }
   }
 
-  // Every save has all the refunds that were seen before, and all those that were just listed.
+  // Every save has all the refunds that were seen before, and all those that were just listed. Any
+  // that has been done is saved as done.
   claim before Journal.save(_, _, record) {
     last Journal.load(_, _) returned earlier
       and sightings.includes(record.seen, earlier.seen)
+      and sightings.includes(record.done, earlier.done)
       and any Services.gather(_, _, _) returned reading {
         sightings.includes(record.seen, sightings.listed(reading.payments()))
+          and sightings.includes(record.done, sightings.listed_as(reading.payments(), :done))
       }
   }
 

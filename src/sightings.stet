@@ -20,6 +20,18 @@ pub fn listed(payments: [Payment]) -> List<Sighting> {
   payments.flat_map(payment => payment.refunds.map(refund => sighting_of(payment, refund)))
 }
 
+pub fn listed_as(payments: [Payment], status: RefundStatus) -> List<Sighting> {
+  payments.flat_map(payment => {
+    matching = payment.refunds.filter(refund => refund.status == status)
+    matching.map(refund => sighting_of(payment, refund))
+  })
+}
+
+// The refunds that have gone back, or are on their way.
+pub fn standing(payments: [Payment]) -> List<Sighting> {
+  listed_as(payments, :done) + listed_as(payments, :pending)
+}
+
 // With no key, only their status tells these from another try at the same amount.
 pub fn without_key(payments: [Payment], status: RefundStatus) -> List<Sighting> {
   payments.flat_map(payment => {
