@@ -23,6 +23,7 @@
 9. An order's extra is never negative, and is always less than one pound.
 10. An order that no run has rounded gets the same refunds and entry as if there were no
     `--round-up`.
+11. A refund that was once seen done isn't paid again, whatever status it's later listed with.
 
 ## Other rules
 - Sources disagree when the restaurant's count of what it handed over isn't the courier's count of
@@ -82,6 +83,8 @@
   repaid. But if others have refunded it since, it's repaid once the done refunds cover the loss.
 - Nothing is sent for an order while the payment service leaves out a refund that it had listed or
   accepted, whoever made it. Unless the listed ones cover the loss, the order needs a person.
+- Once a refund has been seen done, whatever its key, listing it as declined counts as leaving it
+  out. One by hand that was only pending before it was declined is made up.
 - A refund is saved in the journal once the order's other calls have ended. If the run is killed
   before then, it's left to be found at the next check.
 - A run checks an order that's in doubt up to three more times, `--wait` apart, and tries a refund

@@ -18,6 +18,7 @@ pub data Findings {
   payments: List<Payment>? = none,  // none if they couldn't be read
   plan: Plan? = none,
   seen: List<Sighting> = [],      // the refunds that the journal knows of
+  done: List<Sighting> = [],      // those of them that it had seen done before this check
   extra_holdup: Concern? = none,  // why a repaid order hasn't had all of its extra
 }
 
@@ -105,7 +106,7 @@ fn Entry.unconfirmed(self, payments: [Payment]) -> List<Sighting> {
     amount: share.amount,
   })
 
-  begun + sightings.beyond(@findings.seen, sightings.listed(payments) + begun)
+  begun + sightings.beyond(sightings.vanished(@findings.seen, @findings.done, payments), begun)
 }
 
 fn Outcome.describe(self) -> Text {

@@ -14,7 +14,7 @@ pub data Record {
   plan: Plan?,                    // what this program's refunds were begun under, if any were
   outstanding: List<Share>,       // the plan's shares that the service isn't known to have accepted
   seen: List<Sighting> = [],      // every refund that the service has listed or answered with
-  done: List<Sighting> = [],      // those of them that have no key, and were done
+  done: List<Sighting> = [],      // those of them that have ever been done
   declined: List<Sighting> = [],  // those that have no key, and were declined
 } where plan is not none or outstanding.is_empty(), "has outstanding shares but no plan"
 

@@ -629,6 +629,17 @@ test "a refund that was done counts as unlisted while it's listed as declined, w
   })
 }
 
+test "a refund that this program made is known to be done from its reply" {
+  Peers.add("A1", card_dinner())
+  with_list("A1\n", () => {
+    expect run_command(command).exit_code == 0
+
+    refund = Refund { key: "makegood:A1:card-1", amount: 4000, status: :declined }
+    Peers.add("A1", card_dinner_with(refund))
+    expect entry_in(run_command(command)) == declined_after_done
+  })
+}
+
 test "a run goes no further with an order whose refunds it can't save" {
   Peers.add("A1", card_dinner_with(Refund { key: none, amount: 4000, status: :pending }))
   with_list("A1\n", () => {

@@ -240,6 +240,7 @@ fn make_good(
   var record = log.load(order)
   findings.plan = record.plan
   findings.seen = record.seen
+  findings.done = record.done
   reading = apis.gather(order, needs_both: ruling.missing is not none)
   var payments = copy reading.payments()
   findings.payments = payments
@@ -258,12 +259,13 @@ fn make_good(
 
   findings.loss = lost
 
+  forgotten = sightings.vanished(record.seen, record.done, payments)
+  credible = sightings.without_declined(payments, forgotten)
   :send(plan, unsent) = refunds.next_step(
-    lost.amount, payments, record.plan, lost.overcharge, round_up,
+    lost.amount, credible, record.plan, lost.overcharge, round_up,
   ) else return if lost.amount == 0 { :fine } else { :repaid }
 
   // Money that the service no longer lists may still have reached the customer.
-  forgotten = sightings.beyond(record.seen, sightings.listed(payments))
   if not forgotten.is_empty() {
     return held_up(:refund_vanished, plan, payments, edit findings)
   }
@@ -325,11 +327,12 @@ spec fn done_by_reply() -> Int {
 // Saves the refunds that these payments list, so that none is paid again if the service stops
 // listing it. If that fails, so does the order, since a later round wouldn't know of them.
 fn remember(log: Journal, order: Id, edit record: Record, payments: [Payment]) {
-  // A refund stays done or declined. If it isn't listed as that, any that looks like it is another.
-  done = sightings.without_key(payments, :done)
-  declined = sightings.without_key(payments, :declined)
+  // A refund with no key stays done or declined. If it isn't listed as that, any that looks like it
+  // is another.
+  done = sightings.listed_as(payments, :done)
+  declined = sightings.without_key(sightings.listed_as(payments, :declined))
   known = sightings.listed(payments)
-    + sightings.beyond(record.done, done)
+    + sightings.without_key(sightings.beyond(record.done, done))
     + sightings.beyond(record.declined, declined)
 
   updated = Record {

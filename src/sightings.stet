@@ -1,7 +1,8 @@
 // Compares the refunds that the payment service lists now with those that it has listed before. One
 // that's recovering from an outage may be behind, or may have lost its latest records.
 import ./money { Piasters }
-import ./records { Id, Method, Payment, Refund, RefundStatus }
+import ./records { Id, Method, Payment, Payments, Refund, RefundStatus }
+import ./refunds
 
 // A refund that the service has shown, whoever made it. Its status is left out, since that changes.
 // A refund needn't have a key, so two can look the same, and they're counted.
@@ -33,10 +34,33 @@ pub fn standing(payments: [Payment]) -> List<Sighting> {
 }
 
 // With no key, only their status tells these from another try at the same amount.
-pub fn without_key(payments: [Payment], status: RefundStatus) -> List<Sighting> {
-  payments.flat_map(payment => {
-    keyless = payment.refunds.filter(refund => refund.key is none and refund.status == status)
-    keyless.map(refund => sighting_of(payment, refund))
+pub fn without_key(sightings: [Sighting]) -> List<Sighting> {
+  sightings.filter(sighting => sighting.key is none)
+}
+
+// Returns the refunds that were seen and that these payments don't list. Once one has been `done`,
+// listing it as declined doesn't count.
+pub fn vanished(seen: [Sighting], done: [Sighting], payments: [Payment]) -> List<Sighting> {
+  claim if result.is_empty() {
+    includes(listed(payments), seen) and includes(standing(payments), done)
+  }
+
+  union(beyond(seen, listed(payments)), beyond(done, standing(payments)))
+}
+
+// Returns the payments as they'd be if they didn't list these refunds as declined.
+pub fn without_declined(payments: Payments, unlisted: [Sighting]) -> Payments {
+  claim result.sum(payment => refunds.completed(payment))
+    == payments.sum(payment => refunds.completed(payment))
+  claim if unlisted.is_empty() { result == payments }
+
+  if unlisted.is_empty() { return payments }
+
+  payments.map(payment => Payment {
+    ..payment,
+    refunds: payment.refunds.filter(
+      refund => refund.status is not :declined or not unlisted.has(sighting_of(payment, refund))
+    ),
   })
 }
 
