@@ -1,6 +1,10 @@
 # Notes
 
 ## Open questions
+- A journal from before rule 11 doesn't say whether a refund by hand with a key was done. Should one
+  that it has seen, and that's now listed as declined, be made up? Rule 11 forbids it if it was ever
+  done. For now it counts as seen done, even if it was only ever pending or declined. So the order
+  needs a person, and is repaid once they've checked and refunded it by hand.
 - What should `--round-up` do where the next whole pound is more than the customer paid, as when
   nothing arrived of a bill of 145.50 EGP? Rule 1 forbids it. For now the extra stops at what was
   paid, so that order gets 145.50 EGP, and a loss of 43.34 EGP out of 43.50 EGP gets 43.50 EGP.

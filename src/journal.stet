@@ -11,11 +11,12 @@ import ./sightings { Sighting }
 pub type Journal { folder: Path, lock: io.Lock }
 
 pub data Record {
-  plan: Plan?,                    // what this program's refunds were begun under, if any were
-  outstanding: List<Share>,       // the plan's shares that the service isn't known to have accepted
-  seen: List<Sighting> = [],      // every refund that the service has listed or answered with
-  done: List<Sighting> = [],      // those of them that have ever been done
+  plan: Plan?,  // what this program's refunds were begun under, if any were
+  outstanding: List<Share>,  // the plan's shares that the service isn't known to have accepted
+  seen: List<Sighting> = [],  // every refund that the service has listed or answered with
+  done: List<Sighting> = [],  // those of them that have ever been done
   declined: List<Sighting> = [],  // those that have no key, and were declined
+  keeps_keyed_done: Bool = false,  // false if it was saved when `done` left out refunds with a key
 } where plan is not none or outstanding.is_empty(), "has outstanding shares but no plan"
 
 Record is Json { is_saved = true }
@@ -28,13 +29,22 @@ pub fn open(folder: Path) -> Journal {
 
 pub fn Journal.load(self, order: Id) -> Record {
   saved = io.read(@file_for(order)) catch e {
-    if e.reason is :missing { return Record { plan: none, outstanding: [] } }
+    if e.reason is :missing {
+      return Record { plan: none, outstanding: [], keeps_keyed_done: true }
+    }
+
     fail Concern.journal_failed("{e}")
   }
 
-  json.decode_saved<Record>(saved) catch e {
+  record = json.decode_saved<Record>(saved) catch e {
     fail Concern.journal_failed("{order}.json is damaged: {e}")
   }
+
+  if record.keeps_keyed_done { return record }
+
+  // Any of its refunds by hand with a key may have been done, so none of them can be paid again.
+  maybe_done = record.seen.filter(seen => seen.key is some(key) and not refunds.is_our_key(key))
+  Record { ..record, done: record.done + maybe_done, keeps_keyed_done: true }
 }
 
 // Once this returns, the record survives a power cut.

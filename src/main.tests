@@ -661,6 +661,37 @@ test "a record with no list of what was seen still stops a repeat" {
   })
 }
 
+// An older journal has this for a refund with a key, whatever its status was.
+fn write_older_record(key: Str) {
+  seen = "\{\"payment\": \"card-1\", \"method\": \"card\", \"key\": \"{key}\", \"amount\": 4000\}"
+  write_file("journal/A1.json", "\{\"outstanding\": [], \"seen\": [{seen}], \"done\": []\}")
+}
+
+test "a refund by hand that an older journal may have seen done isn't paid again" {
+  key = each("desk-1", "")
+  Peers.add("A1", card_dinner_with(Refund { key, amount: 4000, status: :declined }))
+  with_list("A1\n", () => {
+    write_older_record(key)
+    expect entry_in(run_command(command)) == declined_after_done and Peers.returned("A1") == [0]
+
+    refund_card_by_hand(4000)
+    expect run_command(command).exit_code == 0
+  })
+}
+
+test "this program's own declined refund is still just declined, in an older journal" {
+  key = "makegood:A1:card-1"
+  Peers.add("A1", card_dinner_with(Refund { key, amount: 4000, status: :declined }))
+  with_list("A1\n", () => {
+    write_older_record(key)
+    expect entry_in(run_command(command)) == """
+      A1: needs a person: the refund to card-1 was declined
+        lost 40.00 EGP, for 1 x feteer
+        declined 40.00 EGP to the card (card-1)
+      """
+  })
+}
+
 // What's different about one run. `forgotten` picks among the refunds that the service has shown,
 // since no program could allow for one that it never heard of.
 data Shift { by_hand: HandRefund?, forgotten: [Bool; 4], down: Service?, is_card_refused: Bool }

@@ -28,8 +28,10 @@ pub fn key_for(order: Id, payment: Id) -> Text {
 fn is_ours(refund: Refund) -> Bool {
   claim result == has_our_key(refund)
 
-  refund.key is some(key) and key.starts_with(key_prefix)
+  refund.key is some(key) and is_our_key(key)
 }
+
+pub fn is_our_key(key: Str) -> Bool { key.starts_with(key_prefix) }
 
 // The prefix is spelled out again, since the refunds of earlier runs keep the keys that they had.
 pub spec fn has_our_key(refund: Refund) -> Bool {
