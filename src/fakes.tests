@@ -11,7 +11,12 @@ pub shared type FakeServices {
   pub refund_reply: Text? = none,
   // By a payment's id, the status that the next request to refund it gets. That one pays nothing.
   pub next_errors: Map<Text, Int> = Map(),
+  // Replaces the status of the reply to a refund, which is still made.
+  pub refund_reply_status: Int = 201,
   pub cache: Map<Text, Text> = Map(),
+  // For each of the next statements, its `Age` if the cache ignores `no-cache` and repeats its
+  // last.
+  pub next_ages: List<Text?> = [],
 }
 
 pub FakeServices is Peers {
@@ -23,7 +28,7 @@ pub FakeServices is Peers {
     match "{request.peer} {method} {collection}" {
       "restaurant GET tickets" => @through_cache(request, json.encode(order.ticket))
       "courier GET trips" => @through_cache(request, json.encode(order.trip))
-      "payment GET orders" => @through_cache(request, json.encode(order.statement))
+      "payment GET orders" => @statement(request, json.encode(order.statement))
       "payment POST orders" => @refund(id, request)
       else => FakeResponse { status: 404 }
     }
@@ -35,6 +40,15 @@ fn FakeServices.through_cache(edit self, request: PeerRequest, fresh: Str) -> Fa
   address = request.route.join("/")
   if request.header("cache-control") == "no-cache" { @cache[address] = fresh }
   FakeResponse { body: @cache.get_or_insert(address, fresh) }
+}
+
+fn FakeServices.statement(edit self, request: PeerRequest, fresh: Str) -> FakeResponse {
+  next_age = if @next_ages.is_empty() { none } else { @next_ages.remove(0) }
+  age = next_age else return @through_cache(request, fresh)
+  FakeResponse {
+    headers: [("Age", age)],
+    body: @cache.get_or_insert(request.route.join("/"), fresh),
+  }
 }
 
 // This pays whatever it's asked to, and ignores keys, so only the program can keep the rules.
@@ -57,7 +71,7 @@ fn FakeServices.refund(edit self, id: Str, request: PeerRequest) -> FakeResponse
   expect payment.refunds.filter(each => each.status is not :declined).sum(each => each.amount)
     <= payment.amount
 
-  FakeResponse { status: 201, body: @refund_reply else json.encode(made) }
+  FakeResponse { status: @refund_reply_status, body: @refund_reply else json.encode(made) }
 }
 
 // Returns how much has gone back to each of an order's payments.

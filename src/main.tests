@@ -492,6 +492,50 @@ test "a service that comes back during the run is asked again" {
   })
 }
 
+// ## Statements from a cache
+
+const from_a_cache =
+  "A1: needs a person: the payment service gave no usable answer: it came from a cache\n"
+
+fn undelivered_dinner() -> Order { dinner(0, 0, [paid_by(:card, 13_500)]) }
+
+test "nothing is sent on a statement that came from a cache" {
+  Peers.add("A1", undelivered_dinner())
+  Peers.next_ages = List.filled(100, some("3000"))
+  with_list("A1\n", () => {
+    since = checkpoint()
+    run = run_command(command)
+    expect since.outgoing_calls("POST").is_empty()
+    expect run.exit_code == 1 and "{entry_in(run)}\n" == from_a_cache + refunds_unknown
+  })
+}
+
+test "an uncertain refund isn't repeated on a cache's copy of the statement from before it" {
+  Peers.add("A1", undelivered_dinner())
+  Peers.refund_reply_status = 504
+  Peers.next_ages = List.filled(100, some("1"))
+  Peers.next_ages[0] = none
+  with_list("A1\n", () => {
+    since = checkpoint()
+    run = run_command(command)
+    expect run.exit_code == 1 and run.stdout.starts_with(from_a_cache)
+
+    Peers.next_ages.clear()
+    expect run_command(command).stdout.starts_with("A1: repaid")
+    expect since.outgoing_calls("POST").size == 1 and Peers.returned("A1") == [13_500]
+  })
+}
+
+test "a statement with an Age of 0 is current" {
+  Peers.add("A1", undelivered_dinner())
+  Peers.next_ages = [each("0", "00", " 0 ")]
+  with_list("A1\n", () => {
+    since = checkpoint()
+    expect run_command(command).exit_code == 0 and Peers.returned("A1") == [13_500]
+    expect payment_calls(since) == "GET POST"
+  })
+}
+
 // ## Refunds that the service stops listing
 
 fn card_dinner_with(refund: Refund) -> Order {
