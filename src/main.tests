@@ -536,6 +536,45 @@ test "a statement with an Age of 0 is current" {
   })
 }
 
+table Age | header: Str? {
+  fresh   | none
+  second  | "1"
+  old     | "3000"
+  huge    | "18446744073709551616"
+  garbled | "soon"
+  blank   | ""
+  joined  | "0, 7"
+}
+
+type Ages = List<Age> where it.size <= 16
+
+// The fake also checks that no payment is refunded twice.
+test "whichever statements come from a cache, refunds only follow a fresh one" (
+  ages: Ages,
+  is_reply_lost: Bool,
+) {
+  set_time_limit(120s)
+  Peers.add("A1", short_dinner())
+  Peers.next_ages = ages.map(age => age.header.map(header => "{header}"))
+  if is_reply_lost { Peers.refund_reply_status = 504 }
+  with_list("A1\n", () => {
+    since = checkpoint()
+    _ = run_command(command)
+
+    var lookups = 0
+    for method in payment_calls(since).words() {
+      if method == "GET" {
+        lookups += 1
+      } else {
+        expect ages.get(lookups - 1) is none | some(:fresh)
+      }
+    }
+
+    Peers.next_ages.clear()
+    expect run_command(command).exit_code == 0 and Peers.returned("A1") == [2400, 1200, 400]
+  })
+}
+
 // ## Refunds that the service stops listing
 
 fn card_dinner_with(refund: Refund) -> Order {

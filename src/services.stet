@@ -43,6 +43,9 @@ pub fn Services.gather(self, order: Id, needs_both: Bool) -> Reading {
 
   claim never uses network except [web.Client.send]
   claim if succeeds and result is :whole(evidence) { evidence.statement.order == order }
+  claim if succeeds {
+    any Services.statement(_, _) returned statement { statement.payments == result.payments() }
+  }
 
   (counts, statement) = tasks.all(() => @item_counts(order, needs_both), () => @statement(order))
   match counts {
@@ -77,6 +80,11 @@ fn ask_source<T: Json + Owned>(service: Service, api: web.Client, path: Url, may
 }
 
 fn Services.statement(self, order: Id) -> Statement {
+  // A reply that says it's stale gives no statement.
+  claim if succeeds {
+    last web.Client.send(_, _, _) returned reply and not is_from_cache(reply)
+  }
+
   var statement = look_up<Statement>(:payment, @payment, "/orders/{order}")
 
   // A service that takes "a1" for "A1" would otherwise let one order be refunded under each name.
@@ -140,6 +148,13 @@ fn read_reply<T: Json + Owned>(service: Service, reply: web.SendResult) -> T {
     408 | 409 | 429 | 500..=599 => fail Concern.no_answer(service, "status {response.status}")
     else => fail Concern.refused(service, response.status)
   }
+}
+
+// An `Age` that can't be read isn't taken for 0.
+fn is_from_cache(reply: web.SendResult) -> Bool {
+  :response(response) = reply else return false
+  response.headers.raw()
+    .any(((name, value)) => name.equals_no_case_ascii("age") and value.trim().parse_digits(10) != 0)
 }
 
 // A service that hangs may do so as the connection is made, or partway through its response.
