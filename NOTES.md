@@ -28,6 +28,7 @@
 10. An order that no run has rounded gets the same refunds and entry as if there were no
     `--round-up`.
 11. A refund that was once seen done isn't paid again, whatever status it's later listed with.
+12. No refund is sent on a statement that says it's stale.
 
 ## Other rules
 - Sources disagree when the restaurant's count of what it handed over isn't the courier's count of
@@ -89,6 +90,8 @@
   accepted, whoever made it. Unless the listed ones cover the loss, the order needs a person.
 - Once a refund has been seen done, whatever its key, listing it as declined counts as leaving it
   out. One by hand that was only pending before it was declined is made up.
+- An answer to a lookup at the payment service is stale if any `Age` on it isn't 0, even one that
+  isn't a number, and whatever its status. An `Age` on any other reply is ignored.
 - A refund is saved in the journal once the order's other calls have ended. If the run is killed
   before then, it's left to be found at the next check.
 - A run checks an order that's in doubt up to three more times, `--wait` apart, and tries a refund

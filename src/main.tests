@@ -536,6 +536,33 @@ test "a statement with an Age of 0 is current" {
   })
 }
 
+test "a cache's answer is asked for again as often as a 503 is, whatever its status" {
+  Peers.add("A1", undelivered_dinner())
+  with_list("A1\n", () => {
+    set_peer("payment", :status(503))
+    unavailable = checkpoint()
+    _ = run_command(command)
+    calls = payment_calls(unavailable)
+
+    headers: List<(Text, Text)> =
+      each([("age", "1")], [("AGE", "0"), ("Age", "60")], [("Age", "60"), ("Age", "0")])
+    set_peer_behavior("payment", Behavior { response: :status(each(200, 401, 404)), headers })
+    cached = checkpoint()
+    expect run_command(command).stdout.starts_with(from_a_cache) and payment_calls(cached) == calls
+  })
+}
+
+test "an Age only counts on the payment service's answer to a lookup" {
+  Peers.add("A1", undelivered_dinner())
+  with_list("A1\n", () => {
+    aged = Behavior { headers: [("Age", "3000")] }
+    for service in ["restaurant", "courier"] { set_peer_behavior(service, aged) }
+    set_peer_behavior("payment", Behavior { ..aged, path: "/orders/A1/refunds" })
+    since = checkpoint()
+    expect run_command(command).exit_code == 0 and payment_calls(since) == "GET POST"
+  })
+}
+
 table Age | header: Str? {
   fresh   | none
   second  | "1"

@@ -1,4 +1,5 @@
 // The calls to the restaurant, courier and payment services. Each fails with a Concern.
+import backoff
 import json { Json }
 import tasks
 import web
@@ -8,6 +9,8 @@ import ./loss { Evidence }
 import ./money { Piasters }
 import ./records { Id, Payment, Refund, Statement, Ticket, Trip }
 import ./refunds { Share }
+
+const tries_per_lookup = 3
 
 pub type Services { restaurant: web.Client, courier: web.Client, payment: web.Client }
 
@@ -20,7 +23,7 @@ pub fn from_env() -> Services {
 }
 
 fn with_retries(api: web.Client) -> web.Client {
-  web.Client { ..api, timeout: 10s, retry: web.Retry { max_attempts: 3 } }
+  web.Client { ..api, timeout: 10s, retry: web.Retry { max_attempts: tries_per_lookup } }
 }
 
 // The payment service's answer is kept even if another service gives none, since it lists refunds.
@@ -74,7 +77,7 @@ fn Services.item_counts(self, order: Id, needs_both: Bool) -> ItemCounts {
 }
 
 fn ask_source<T: Json + Owned>(service: Service, api: web.Client, path: Url, may_lack: Bool) -> T? {
-  some(look_up<T>(service, api, path)) catch reason {
+  some(read_record<T>(service, look_up(api, path))) catch reason {
     if reason is :unknown_order(_) and may_lack { none } else { fail reason }
   }
 }
@@ -85,7 +88,7 @@ fn Services.statement(self, order: Id) -> Statement {
     last web.Client.send(_, _, _) returned reply and not is_from_cache(reply)
   }
 
-  var statement = look_up<Statement>(:payment, @payment, "/orders/{order}")
+  var statement = read_record<Statement>(:payment, look_up_fresh(@payment, "/orders/{order}"))
 
   // A service that takes "a1" for "A1" would otherwise let one order be refunded under each name.
   if statement.order != order { fail Concern.unknown_order(:payment) }
@@ -127,9 +130,22 @@ pub fn Services.refund(self, order: Id, share: Share) -> Refund {
   Refund { ..refund, key }
 }
 
-fn look_up<T: Json + Owned>(service: Service, api: web.Client, path: Url) -> T {
-  reply = api.send(path, web.Request { headers: [("cache-control", "no-cache")] })
+fn look_up(api: web.Client, path: Url) -> web.SendResult {
+  api.send(path, web.Request { headers: [("cache-control", "no-cache")] })
+}
 
+// A cache may ignore `no-cache`, and leave out a refund that has gone. So its answer is asked for
+// again, as one with a 503 is, and then counts as none.
+fn look_up_fresh(payment: web.Client, path: Url) -> web.SendResult {
+  var retries = backoff.Backoff.new(max_attempts: tries_per_lookup)
+  loop {
+    reply = look_up(payment, path)
+    if not is_from_cache(reply) { return reply }
+    if not retries.wait() { fail Concern.no_answer(:payment, "it came from a cache") }
+  }
+}
+
+fn read_record<T: Json + Owned>(service: Service, reply: web.SendResult) -> T {
   // A 404 is no evidence that nothing arrived, since a wrong address gets one for every order.
   if reply.status() == 404 { fail Concern.unknown_order(service) }
   read_reply<T>(service, reply)
