@@ -1285,6 +1285,39 @@ test "a discount that was left out of the charge goes back in the same refund as
   })
 }
 
+// ## A bill that's more than was paid
+
+test "an order whose discount was dropped goes to a person, and is repaid once it's back" {
+  var order = readme_dinner()
+  order.statement.discounts.clear()
+  Peers.add("A1", order)
+  with_list("A1\n", () => {
+    since = checkpoint()
+    run = if each(true, false) { run_command(command) } else { run_with("A1 missing 1 x feteer") }
+    expect run.exit_code == 1 and since.outgoing_calls("POST").is_empty()
+    expect entry_in(run) == "A1: needs a person: 135.00 EGP was paid for a bill of 165.00 EGP"
+
+    Peers.add("A1", readme_dinner())
+    expect run_command(command).exit_code == 0 and Peers.returned("A1") == [3200, 800]
+  })
+}
+
+test "so does one whose payment was dropped, unless all or nothing arrived, or cash was paid" {
+  voucher = paid_by(:voucher, 2700)
+  (order, heading, back) = each(
+    (dinner(2, 0, [voucher]), "needs a person: 27.00 EGP was paid for a bill of 135.00 EGP", 0),
+    (dinner(2, 0, []), "needs a person: 0.00 EGP was paid for a bill of 135.00 EGP", 0),
+    (dinner(0, 0, [voucher]), "repaid", 2700),
+    (dinner(2, 1, [voucher]), "fine", 0),
+    (dinner(2, 0, [paid_by(:cash, 9500)]), "fine", 0),
+  )
+  Peers.add("A1", order)
+  with_list("A1\n", () => {
+    expect run_command(command).stdout.starts_with("A1: {heading}\n")
+    expect Peers.returned("A1").sum() == back
+  })
+}
+
 // ## Rulings that change
 
 // What the sources say of the feteer in one run. The koshari arrived.
