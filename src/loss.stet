@@ -61,6 +61,18 @@ pub fn assess(evidence: Evidence, ruling: Ruling) -> Loss {
     result.amount == paid_in_all
   }
 
+  // **No shortfall comes off the price of what's missing,** unless a courier may have taken less.
+  claim if succeeds
+      and (any line in statement.lines { arrived_of(line, evidence, ruling.missing) > 0 })
+      and (any line in statement.lines {
+        arrived_of(line, evidence, ruling.missing) < line.quantity
+      })
+      and every payment in statement.payments {
+        payment.method is not :cash or payment.amount == 0
+      } {
+    paid_in_all >= pricing.total_billed(statement)
+  }
+
   // Any other customer pays for the delivery, and for what arrived at its discounted price.
   claim if succeeds
       and any line in statement.lines { arrived_of(line, evidence, ruling.missing) > 0 } {

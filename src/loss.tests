@@ -353,3 +353,43 @@ test "the loss is within its rounding limits of the exact one, whatever the disc
   expect lost.amount >= exact.whole_piasters(missing, :ceiling) - drift
   expect lost.amount <= exact.whole_piasters(missing, :floor) + drift + offers.size
 }
+
+// ## A bill that's more than was paid
+
+test "a discount or a payment that the outage drops never lowers the loss of a prepaid order" (
+  arrived: Dish,
+  missing: Dish,
+  percents: [u8; 2],
+  is_dropped: [Bool; 4],
+  is_ruled: Bool,
+) {
+  dishes = [Dish { ..arrived, arrived: max(arrived.arrived, 1), missing: 0 }, missing]
+  menu = dishes.sum(dish => (Int(dish.arrived) + dish.missing) * dish.price)
+  offers = percents.map(percent => Discount {
+    code: "OFF",
+    amount: menu * Int(percent % 51) / 100,
+    items: none,
+  })
+
+  var order = order_of(dishes, offers)
+  bill = order.statement.payments[0].amount
+  tenders = [paid_by(:card, bill / 2), paid_by(:voucher, bill - bill / 2)]
+  order.statement.payments = tenders[..]
+  truly_lost = loss_on(order).amount
+
+  order.statement.discounts.clear()
+  order.statement.payments = [paid_by(:cash, 0)]
+  for at in 0..2 {
+    if not is_dropped[at] { order.statement.discounts.push(offers[at]) }
+    if not is_dropped[at + 2] { order.statement.payments.push(tenders[at]) }
+  }
+
+  order.trip.is_closed = not is_ruled
+  line = if missing.missing > 0 { "missing {missing.missing} x dish 1" } else { "missing nothing" }
+  lost = loss_on(order, if is_ruled { [line] } else { [] }) catch _ {
+    expect is_dropped.has(true) and missing.missing > 0
+    return
+  }
+
+  expect lost.amount == truly_lost
+}
