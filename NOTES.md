@@ -40,7 +40,7 @@
 - Any refund on the order counts toward the loss, even if it was meant as goodwill. An order with
   more back than it lost is repaid, with each refund listed.
 - The loss is what was paid, less the discounted cost of what arrived. A customer who paid less than
-  that is fine, and is never charged.
+  that is never charged. They're fine if everything arrived, or if any cash was collected.
 - The delivery fee comes back only if nothing arrived.
 - Each discount is shared in whole piasters, in proportion to the costs that the earlier ones left.
   Between what arrived and what didn't, its odd piaster favors the customer. Among the lines on each
@@ -77,7 +77,8 @@
 - The evidence has only the bill's lines. If a source reports items that weren't billed, the reason
   names the first.
 - If a ruling doesn't fit and another reason stands too, a service or a journal that fails comes
-  first, and the misfit comes before any reason that a ruling could settle.
+  first. The misfit comes before any reason that a ruling could settle, and before a bill that's
+  more than was paid.
 - A source with no record of any listed order refuses no ruling, since a list of orders that were
   never dispatched looks just like that.
 - A line isn't a ruling if its order or payment isn't a well-formed id, or if its count isn't plain

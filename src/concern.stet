@@ -15,6 +15,7 @@ pub type Concern =
   | bill_too_large
   | discount_too_large(code: Text)
   | overpaid(paid: Int, billed: Int)
+  | underpaid(paid: Int, billed: Int)
   | ruling_misfit(Misfit)
   | over_refunded(payment: Text)
   | records_changed
@@ -60,7 +61,8 @@ pub fn Concern.describe(self) -> Text {
     :empty_bill => "the bill has no items"
     :bill_too_large => "the bill is too large to be real"
     :discount_too_large(code) => "the discount {code} is worth more than the items that it covers"
-    :overpaid(paid, billed) => "{in_pounds(paid)} was paid for a bill of {in_pounds(billed)}"
+    :overpaid(paid, billed) | :underpaid(paid, billed) =>
+      "{in_pounds(paid)} was paid for a bill of {in_pounds(billed)}"
     :ruling_misfit(misfit) => "the ruling doesn't fit: {misfit.describe()}"
     :over_refunded(payment) => "the refunds of {payment} already add up to more than it paid"
     :records_changed => "the records have changed since refunds began"

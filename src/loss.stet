@@ -93,8 +93,17 @@ pub fn assess(evidence: Evidence, ruling: Ruling) -> Loss {
   billed = food.arrived + food.missing + bill.delivery_fee
   paid: Int = bill.payments.sum(payment => payment.amount)
 
+  prove billed == pricing.total_billed(statement)
+  prove if every tally in tallies { tally.missing == 0 } { food.missing == 0 }
+
   // That may be a double charge, a tip or a discount that the outage dropped from the payment.
   if paid > billed and overcharged is none { fail Concern.overpaid(paid, billed) }
+
+  // The outage may have dropped a discount or a payment, but a courier may take less at the door.
+  is_partly_missing = has_any_arrived(tallies) and tallies.any(tally => tally.missing > 0)
+  if paid < billed and is_partly_missing and not has_paid_cash(bill) {
+    fail Concern.underpaid(paid, billed)
+  }
 
   // A customer who paid for less than they got has lost nothing, and is never charged the rest.
   received = if has_any_arrived(tallies) { food.arrived + bill.delivery_fee } else { 0 }
@@ -132,6 +141,7 @@ spec fn counts_what_arrived(tallies: [Tally], evidence: Evidence, missing: Missi
 // A person's word only counts where the records leave the matter open.
 fn what_arrived(evidence: Evidence, missing: Missing?) -> List<Tally> {
   claim if succeeds { counts_what_arrived(result, evidence, missing) }
+  claim if succeeds and missing is none { records_settle(evidence) }
   claim if succeeds and missing is some(word) {
     every i, tally in result {
       tally.missing == delivery.ruled_missing(evidence.statement.lines[i], word)
@@ -173,14 +183,17 @@ fn as_recorded(evidence: Evidence) -> List<Tally> {
 
   if is_empty_bill(tallies) { fail Concern.empty_bill }
 
-  has_paid_cash = bill.payments.any(payment => payment.method is :cash and payment.amount > 0)
-  if has_paid_cash and not has_any_arrived(tallies) { fail Concern.cash_without_delivery }
+  if has_paid_cash(bill) and not has_any_arrived(tallies) { fail Concern.cash_without_delivery }
 
   tallies
 }
 
 fn is_empty_bill(tallies: [Tally]) -> Bool {
   tallies.all(tally => tally.arrived + tally.missing == 0)
+}
+
+fn has_paid_cash(bill: Statement) -> Bool {
+  bill.payments.any(payment => payment.method is :cash and payment.amount > 0)
 }
 
 fn has_any_arrived(tallies: [Tally]) -> Bool { tallies.any(tally => tally.arrived > 0) }

@@ -356,6 +356,12 @@ test "the loss is within its rounding limits of the exact one, whatever the disc
 
 // ## A bill that's more than was paid
 
+test "a piaster short needs a person, unless any cash was collected" {
+  card = paid_by(:card, 13_498)
+  expect loss_on(dinner(2, 0, [card, paid_by(:voucher, 1)])) fails Concern.underpaid(13_499, 13_500)
+  expect loss_on(dinner(2, 0, [card, paid_by(:cash, 1)])).amount == 3999
+}
+
 test "a discount or a payment that the outage drops never lowers the loss of a prepaid order" (
   arrived: Dish,
   missing: Dish,
