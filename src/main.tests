@@ -2266,6 +2266,29 @@ test "--round-up takes no value, and hides no other mistake" {
   })
 }
 
+test "an option that takes a value is refused if it's given twice, but --round-up isn't" {
+  (arguments, complaint) = each(
+    ("{command} --rulings kitchen --rulings couriers", "--rulings was given twice"),
+    ("--rulings=kitchen {rounding} --rulings kitchen", "--rulings was given twice"),
+    ("{command} --wait 45s --wait 1s", "--wait was given twice"),
+    ("{command} --jobs 2 --jobs=2", "--jobs was given twice"),
+    ("--time-limit 1m {command} --time-limit 1m", "--time-limit was given twice"),
+    (
+      "{rounding} --rulings clashing --jobs 2 --wait 1m --time-limit 1m --round-up",
+      "line 2 of the rulings clashes with an earlier line",
+    ),
+  )
+  with_list(add_orders(1), () => {
+    write_file("kitchen", "A1 missing 1 x feteer\n")
+    write_file("couriers", "A1 missing 1 x koshari\n")
+    write_file("clashing", "A1 missing 1 x feteer\nA1 missing 1 x feteer\n")
+    since = checkpoint()
+    run = run_command(arguments)
+    expect run.exit_code == 2 and run.stdout == "" and run.stderr.contains(complaint)
+    expect since.outgoing_calls("").is_empty()
+  })
+}
+
 test "a run can't have no time" {
   scenarios.run(main, autostart: false, files: [("orders", "10431\n")], () => {
     run = run_command("{command} --time-limit 0s")
