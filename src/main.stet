@@ -51,7 +51,7 @@ const account_lost: u8 = 3
 
 fn main() -> u8 {
   started = Clock.monotonic()
-  options = cli.read<Options>("makegood") catch e { return cli.report(e) }
+  options = cli.read<Options>("makegood", reject_repeats: true) catch e { return cli.report(e) }
   list = io.read_text(options.orders.path()) catch e {
     return io.report(could_not_start, "makegood: {e}")
   }
