@@ -1740,6 +1740,92 @@ test "two people can start at once, with and without the option" {
   })
 }
 
+// ## Orders that a person finishes
+
+// README.md's order, which was charged again on card-2. 10 pounds by hand to card-1 are pending.
+fn recharged_dinner() -> Order {
+  var order = readme_dinner()
+  order.statement.payments.push(Payment { ..paid_by(:card, 13_500), id: "card-2" })
+  order.statement.payments[0].refunds.push(Refund { key: "desk-1", amount: 1000, status: :pending })
+  order
+}
+
+fn move_hand_refund_to_voucher() {
+  var order = copy Peers.orders["A1"]
+  order.statement.payments[0].refunds[0].status = :declined
+  order.statement.payments[1].refunds.push(Refund { key: "desk-2", amount: 1000, status: :done })
+  Peers.add("A1", order)
+}
+
+test "a refund by hand that moves to another payment isn't taken for a ruling that moved" {
+  Peers.add("A1", recharged_dinner())
+  with_list("A1\n", () => {
+    expect run_with("A1 overcharged card-2").exit_code == 1
+    expect Peers.returned("A1") == [2352, 648, 13_500]
+
+    move_hand_refund_to_voucher()
+    since = checkpoint()
+    run = run_with("A1 overcharged card-2")
+    expect run.exit_code == 0 and run.stdout.starts_with("A1: repaid\n")
+
+    moved = run_with("A1 overcharged card-1\nA1 overcharged card-2")
+    expect moved.stdout.starts_with(records_changed) and since.outgoing_calls("POST").is_empty()
+  })
+}
+
+const feteer_and_koshari = "A1 missing 1 x feteer\nA1 missing 1 x koshari"
+
+test "a loss that grew is sent nothing more, and is repaid once a person has covered it" {
+  Peers.add("A1", readme_dinner())
+  (by_hand, is_covered) = each((4000, true), (3999, false))
+  with_list("A1\n", () => {
+    set_peer("courier", :status(404))
+    expect run_with("A1 missing 1 x feteer").exit_code == 0
+
+    since = checkpoint()
+    expect run_with(feteer_and_koshari).stdout.starts_with(records_changed)
+
+    refund_card_by_hand(by_hand)
+    run = run_with(feteer_and_koshari)
+    expect since.outgoing_calls("POST").is_empty()
+    if is_covered {
+      expect run.exit_code == 0 and entry_in(run) == """
+        A1: repaid
+          on a person's ruling
+          lost 80.00 EGP, for 1 x feteer, 1 x koshari
+          returned 32.00 EGP to the card (card-1)
+          returned 40.00 EGP to the card (card-1)
+          returned 8.00 EGP to the voucher (voucher-1)
+        """
+    } else {
+      expect run.exit_code == 1 and run.stdout.starts_with(records_changed)
+    }
+  })
+}
+
+test "a rounded order whose loss grew doesn't show its extra" {
+  Peers.add("A1", odd_readme_dinner())
+  with_list("A1\n", () => {
+    set_peer("courier", :status(404))
+    write_file("rulings", "A1 missing 1 x feteer")
+    expect run_command("{rounding} --rulings rulings").stdout.contains("rounded up by 0.66 EGP")
+
+    refund_card_by_hand(8667 - 4400)
+    account = run_with(feteer_and_koshari).stdout
+    expect account.starts_with("A1: repaid\n") and account.contains("  lost 86.67 EGP")
+    expect not account.contains("rounded")
+  })
+}
+
+test "a loss that shrank counts as changed records, though it's covered" {
+  Peers.add("A1", readme_dinner())
+  with_list("A1\n", () => {
+    set_peer("courier", :status(404))
+    expect run_with(feteer_and_koshari).exit_code == 0 and Peers.returned("A1").sum() == 8000
+    expect run_with("A1 missing 1 x feteer").stdout.starts_with(records_changed)
+  })
+}
+
 // ## A service that hangs
 
 // Returns the services that standard error says aren't responding, as often as it says so.
