@@ -86,6 +86,14 @@ pub fn next_step(
 
   claim if succeeds and loss == 0 { result is :settled }
 
+  // A loss that's covered needs nobody, unless it shrank or a payment has had too much.
+  claim if payments.sum(payment => completed(payment)) >= loss
+      and (earlier?.loss else 0) <= loss
+      and overcharged is none
+      and every payment in payments { committed(payment) <= payment.amount } {
+    succeeds
+  }
+
   // **Never more than was paid,** counting refunds that anyone else has made.
   claim if succeeds and result is :send(_, unsent) {
     (every share in unsent { is_safe(share, payments) }) and every i in 0..unsent.size {

@@ -315,3 +315,63 @@ test "a loss of nothing gets no extra, whatever the journal has" {
   plan = Plan { loss: 0, shares: [share(:card, 99)], extra: 99 }
   expect next_step(0, [paid_by(:card, 99)], plan) == :settled
 }
+
+// ## Orders that a person finishes
+
+// A payment, with a refund by hand that's pending as the program's refunds begin, and the payment
+// that it's made to if it's then declined.
+data Purse { pending: u8, left: u16, is_overcharged: Bool, moves_to: u8? }
+
+test "an order is settled just when its present loss is covered, wherever refunds by hand end up" (
+  purses: [Purse; 3],
+  percents: [u8; 2],
+  growth: u8?,
+  round_up: Bool,
+) {
+  var payments = List<Payment>(), named = List<Id>(), capacity = 0
+  for at, purse in purses {
+    amount = Int(purse.pending) + purse.left
+    refunds: List<Refund> = [by_hand(purse.pending, :pending)]
+    payments.push(Payment { id: "p{at}", method: :card, amount, refunds })
+    if purse.is_overcharged {
+      named.push(payments[at].id)
+      capacity += amount
+    }
+  }
+
+  paid = payments.sum(payment => Int(payment.amount))
+  excess = capacity * Int(percents[0] % 101) / 100
+  overcharged = if excess > 0 { some(Overcharge { excess, payments: named }) } else { none }
+  loss = excess + (paid - excess) * Int(percents[1] % 101) / 100
+  if purses.sum(purse => Int(purse.pending)) >= loss { return }
+
+  :send(plan, _) = next_step(loss, payments, none, overcharged, round_up) else panic("some is owed")
+  for edit payment in payments {
+    for share in plan.shares.filter(share => share.payment == payment.id) {
+      payment.refunds.push(ours(share.amount, :done))
+    }
+  }
+
+  for at, purse in purses {
+    payments[at].refunds[0].status = :done
+    if purse.moves_to is some(to) and room_in(payments[to % 3]) >= purse.pending {
+      payments[at].refunds[0].status = :declined
+      payments[to % 3].refunds.push(by_hand(purse.pending, :done))
+    }
+  }
+
+  present_loss = min(loss + (growth else 0), paid)
+  for at in 0..3 {
+    short = present_loss - payments.sum(payment => returned_to(payment))
+    if short <= 0 { break }
+
+    expect next_step(present_loss, payments, plan, overcharged) fails Concern.records_changed
+    payments[at].refunds.push(by_hand(min(short, room_in(payments[at])), :done))
+  }
+
+  expect next_step(present_loss, payments, plan, overcharged) == :settled
+}
+
+fn room_in(payment: Payment) -> Int {
+  payment.amount - payment.refunds.sum(refund => unless_declined(refund))
+}
