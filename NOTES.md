@@ -18,8 +18,8 @@
 3. An order whose sources disagree about delivery goes to a person, and gets no money unless a
    person has ruled on what's missing.
 4. A discount that was earned before the outage is never taken away.
-5. An order is called repaid only when all that the customer lost has gone back, and fine only when
-   they lost nothing. One that wasn't checked is never called either.
+5. An order is called repaid only when the done refunds cover its present loss, and fine only when
+   nothing was lost. One that wasn't checked is never called either.
 6. Every line of the list is blank, a comment, or an order that's in the final account, once.
    Otherwise the run refuses to start.
 7. A ruling never overrides records that alone settle what arrived.
@@ -84,9 +84,10 @@
 - A line isn't a ruling if its order or payment isn't a well-formed id, or if its count isn't plain
   digits. Its words are in lower case, and it can't end in a comment.
 - If the loss or its split changes after refunds have begun, nothing more is sent, and the order
-  needs a person. So does one whose file in the journal is damaged, or can't be saved.
+  needs a person. Unless the loss shrank, it's repaid once the done refunds cover the present loss.
+- An order needs a person if its file in the journal is damaged, or can't be saved.
 - A ruling that moves an overcharge to another payment changes the split, even of an order that was
-  repaid. But if others have refunded it since, it's repaid once the done refunds cover the loss.
+  repaid. But if others have refunded more since, it's repaid once the done refunds cover the loss.
 - Nothing is sent for an order while the payment service leaves out a refund that it had listed or
   accepted, whoever made it. Unless the listed ones cover the loss, the order needs a person.
 - Once a refund has been seen done, whatever its key, listing it as declined counts as leaving it

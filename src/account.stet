@@ -51,9 +51,11 @@ fn Entry.lines(self) -> List<Text> {
 
     lines.push("  lost {in_pounds(lost.amount)}, for {causes.join(", ")}")
 
-    extra = @findings.plan?.extra else 0
-    if extra > 0 and @outcome is not :needs_person(:records_changed) {
-      lines.push("  rounded up by {in_pounds(extra)}")
+    if @findings.plan is some(plan)
+        and plan.extra > 0
+        and lost.amount <= plan.loss
+        and @outcome is not :needs_person(:records_changed) {
+      lines.push("  rounded up by {in_pounds(plan.extra)}")
     }
   }
 

@@ -1768,6 +1768,9 @@ test "a refund by hand that moves to another payment isn't taken for a ruling th
     run = run_with("A1 overcharged card-2")
     expect run.exit_code == 0 and run.stdout.starts_with("A1: repaid\n")
 
+    // This is another ruling, but it leaves the overcharge where it was.
+    expect run_with("A1 overcharged card-2\nA1 overcharged card-1") == run
+
     moved = run_with("A1 overcharged card-1\nA1 overcharged card-2")
     expect moved.stdout.starts_with(records_changed) and since.outgoing_calls("POST").is_empty()
   })

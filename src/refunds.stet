@@ -11,7 +11,12 @@ pub data Share { payment: Id, method: Method, amount: Piasters }
 // What goes back beyond a loss, to round it up.
 pub type Extra = Int where 0 <= it < 100
 
-pub data Plan { loss: Piasters, shares: List<Share>, extra: Extra = 0 }
+pub data Plan {
+  loss: Piasters,
+  shares: List<Share>,
+  extra: Extra = 0,
+  overcharged: List<Id>? = none,  // the payments that its ruling named, or none in an older journal
+}
 
 // `unsent` has the plan's shares that the payment service doesn't list.
 pub type Step = settled | send(plan: Plan, unsent: List<Share>)
@@ -86,10 +91,11 @@ pub fn next_step(
 
   claim if succeeds and loss == 0 { result is :settled }
 
-  // A loss that's covered needs nobody, unless it shrank or a payment has had too much.
+  // A loss that's covered needs nobody, unless it shrank, the ruling on an overcharge has changed,
+  // or a payment has had too much.
   claim if payments.sum(payment => completed(payment)) >= loss
       and (earlier?.loss else 0) <= loss
-      and overcharged is none
+      and (overcharged is none or earlier is none or earlier?.overcharged == overcharged?.payments)
       and every payment in payments { committed(payment) <= payment.amount } {
     succeeds
   }
@@ -143,11 +149,11 @@ pub fn next_step(
     }
   }
 
-  if earlier is some(begun) and begun.loss != loss { fail Concern.records_changed }
+  if earlier is some(begun) and begun.loss > loss { fail Concern.records_changed }
   if covers(payments, loss) {
     begun = earlier else return :settled
     if has_overcharge_moved(begun, payments, overcharged) { fail Concern.records_changed }
-    if begun.extra == 0 or loss == 0 { return :settled }
+    if begun.extra == 0 or loss == 0 or begun.loss < loss { return :settled }
 
     // A share that holds only extra may still be due. If none can be sent, the loss is back anyway.
     return what_to_send(loss, begun.extra, payments, earlier, overcharged) catch _ { Step.settled }
@@ -204,7 +210,13 @@ fn what_to_send(
     }
   }
 
-  plan = Plan { loss, shares, extra }
+  named = if earlier is some(begun) {
+    begun.overcharged
+  } else {
+    some(overcharged?.payments else [])
+  }
+
+  plan = Plan { loss, shares, extra, overcharged: named }
   if earlier is some(begun) and begun != plan { fail Concern.records_changed }
   if unsent.is_empty() { fail what_holds_up(payments) }
 
@@ -292,11 +304,24 @@ fn toward_overcharge(
 // A ruling can change a plan's split and not its loss. A later refund by hand changes the split
 // too, and may finish the job, but then the shares no longer add up to the same.
 fn has_overcharge_moved(begun: Plan, payments: [Payment], overcharged: Overcharge?) -> Bool {
-  if overcharged is none { return false }
+  claim if overcharged is none or begun.overcharged == overcharged?.payments { not result }
+
+  ruled = overcharged else return false
+  if begun.overcharged is some(named) and (named.is_empty() or named == ruled.payments) {
+    return false
+  }
 
   due = with_extra(begun.loss, begun.extra, payments) else return false
-  amounts = divide(due, payments, overcharged)
-  amounts.sum() == begun.shares.sum(share => share.amount) and begun.shares.any(share => {
+  amounts = divide(due, payments, ruled)
+  if amounts.sum() != begun.shares.sum(share => share.amount) { return false }
+
+  // They do still add up if a refund by hand has moved, so the ruling has to make a difference.
+  if begun.overcharged is some(named) {
+    listed = named.filter(id => payments.any(payment => payment.id == id))
+    if divide(due, payments, Overcharge { ..ruled, payments: listed }) == amounts { return false }
+  }
+
+  begun.shares.any(share => {
     payments.find_where(payment => payment.id == share.payment) is not some(at)
       or amounts[at] != share.amount
   })

@@ -18,9 +18,12 @@ fn share(method: Method, amount: Piasters) -> Share {
   Share { payment: "{method.name}-1", method, amount }
 }
 
-fn first_plan() -> Plan {
-  Plan { loss: 4000, shares: [share(:card, 3000), share(:voucher, 1000)] }
+// A plan that was begun with no ruling on an overcharge.
+fn plan_of(loss: Piasters, shares: [Share], extra: Extra = 0) -> Plan {
+  Plan { loss, shares, extra, overcharged: some([]) }
 }
+
+fn first_plan() -> Plan { plan_of(4000, [share(:card, 3000), share(:voucher, 1000)]) }
 
 test "a loss goes back in proportion to how it was paid" {
   expect next_step(4000, card_and_voucher([]), none) == :send(first_plan(), first_plan().shares)
@@ -46,7 +49,7 @@ test "a refund with someone else's key isn't taken for this program's" {
   key = each("support-desk:77", "", "makegood", "MAKEGOOD:A1:card-1", "redo:makegood:A1:card-1")
   payments = card_and_voucher([Refund { key, amount: 3000, status: :done }])
   shares = [share(:card, 666), share(:voucher, 334)]
-  expect next_step(4000, payments, none) == :send(Plan { loss: 4000, shares }, shares)
+  expect next_step(4000, payments, none) == :send(plan_of(4000, shares), shares)
   expect unlisted(first_plan().shares, payments) == first_plan().shares
 }
 
@@ -118,7 +121,7 @@ test "what others have refunded comes off an allotment, or else off the last of 
 
 test "a later refund by hand isn't taken for a change in the ruling" {
   overcharged = Overcharge { excess: 3000, payments: ["card-1"] }
-  plan = Plan { loss: 3000, shares: [share(:card, 3000)] }
+  plan = Plan { loss: 3000, shares: [share(:card, 3000)], overcharged: overcharged.payments }
   payments = card_and_voucher(
     each([ours(3000, :done), by_hand(500, :done)], [ours(3000, :declined), by_hand(3000, :done)])
   )
@@ -222,12 +225,10 @@ test "what's owed goes to the allotments first, and the rest is in proportion to
 // ## Rounding up
 
 fn rounded_plan() -> Plan {
-  Plan { loss: 3934, shares: [share(:card, 3000), share(:voucher, 1000)], extra: 66 }
+  plan_of(3934, [share(:card, 3000), share(:voucher, 1000)], extra: 66)
 }
 
-fn unrounded_plan() -> Plan {
-  Plan { loss: 3934, shares: [share(:card, 2950), share(:voucher, 984)] }
-}
+fn unrounded_plan() -> Plan { plan_of(3934, [share(:card, 2950), share(:voucher, 984)]) }
 
 test "a loss is rounded up once, and that amount is split" {
   (loss, extra) = each((3901, 99), (3934, 66), (3999, 1), (4000, 0))
@@ -238,7 +239,7 @@ test "a loss is rounded up once, and that amount is split" {
 
 test "the extra stops at what was paid" {
   (loss, extra) = each((4350, 0), (4334, 16))
-  plan = Plan { loss, shares: [share(:card, 4350)], extra }
+  plan = plan_of(loss, [share(:card, 4350)], extra)
   expect next_step(loss, [paid_by(:card, 4350)], none, round_up: true) == :send(plan, plan.shares)
 }
 
@@ -251,7 +252,7 @@ test "the largest loss can be rounded up" {
 test "others' refunds count toward the rounded amount, and leave no extra if they cover the loss" {
   nearly = card_and_voucher([by_hand(3933, each(:done, :pending)), by_hand(100, :declined)])
   expect next_step(3934, nearly, none, round_up: true) is :send(plan, _)
-    and plan == Plan { loss: 3934, shares: [share(:card, 42), share(:voucher, 25)], extra: 66 }
+    and plan == plan_of(3934, [share(:card, 42), share(:voucher, 25)], extra: 66)
 
   amount = each(3934, 3950, 4000)
   done = card_and_voucher([by_hand(amount, :done)])
@@ -298,7 +299,8 @@ test "a person can finish a rounded order by covering its true loss" {
 
 test "a rounded overcharge that moves counts as changed records, even once it's repaid" {
   to_card = Overcharge { excess: 2950, payments: ["card-1"] }
-  plan = Plan { loss: 2950, shares: [share(:card, 2983), share(:voucher, 17)], extra: 50 }
+  shares = [share(:card, 2983), share(:voucher, 17)]
+  plan = Plan { loss: 2950, shares, extra: 50, overcharged: to_card.payments }
   expect next_step(2950, card_and_voucher([]), none, to_card, true) == :send(plan, plan.shares)
 
   payments: Payments = [
