@@ -88,6 +88,8 @@
 - An order needs a person if its file in the journal is damaged, or can't be saved.
 - A ruling that moves an overcharge to another payment changes the split, even of an order that was
   repaid. But if others have refunded more since, it's repaid once the done refunds cover the loss.
+- An older journal doesn't say which payments a ruling named. There a covered order's overcharge has
+  only moved if a share would change by over a piaster more than others have refunded, if they have.
 - Nothing is sent for an order while the payment service leaves out a refund that it had listed or
   accepted, whoever made it. Unless the listed ones cover the loss, the order needs a person.
 - Once a refund has been seen done, whatever its key, listing it as declined counts as leaving it

@@ -3,7 +3,7 @@ import random
 import tasks
 import server/scenarios {
   Behavior, Checkpoint, CommandResult, PeerResponse, Peers, checkpoint, main_host, peer_address,
-  run_command, set_peer, set_peer_behavior, start_command, wait, write_file,
+  read_file, run_command, set_peer, set_peer_behavior, start_command, wait, write_file,
 }
 import ./fakes { FakeServices }
 import ./concern { Service }
@@ -1762,6 +1762,14 @@ test "a refund by hand that moves to another payment isn't taken for a ruling th
   with_list("A1\n", () => {
     expect run_with("A1 overcharged card-2").exit_code == 1
     expect Peers.returned("A1") == [2352, 648, 13_500]
+
+    if each(false, true) {
+      // An older journal doesn't have the ruling.
+      record = read_file("journal/A1.json") else panic("refunds have begun")
+      older = record.replace(`,"overcharged":["card-2"]`, "")
+      expect older != record
+      write_file("journal/A1.json", older)
+    }
 
     move_hand_refund_to_voucher()
     since = checkpoint()

@@ -316,14 +316,19 @@ fn has_overcharge_moved(begun: Plan, payments: [Payment], overcharged: Overcharg
   if amounts.sum() != begun.shares.sum(share => share.amount) { return false }
 
   // They do still add up if a refund by hand has moved, so the ruling has to make a difference.
+  var leeway = 0
   if begun.overcharged is some(named) {
     listed = named.filter(id => payments.any(payment => payment.id == id))
     if divide(due, payments, Overcharge { ..ruled, payments: listed }) == amounts { return false }
+  } else if amounts.sum() < due {
+    // With no earlier ruling to compare, allow for all of others' refunds to move, and for
+    // rounding.
+    leeway = due - amounts.sum() + 1
   }
 
   begun.shares.any(share => {
     payments.find_where(payment => payment.id == share.payment) is not some(at)
-      or amounts[at] != share.amount
+      or (amounts[at] - share.amount).abs() > leeway
   })
 }
 

@@ -310,7 +310,9 @@ test "a rounded overcharge that moves counts as changed records, even once it's 
   expect next_step(2950, payments, plan, to_card) == :settled
 
   to_voucher = Overcharge { excess: 2950, payments: ["voucher-1"] }
-  expect next_step(2950, payments, plan, to_voucher) fails Concern.records_changed
+  for begun in [plan, Plan { ..plan, overcharged: none }] {
+    expect next_step(2950, payments, begun, to_voucher) fails Concern.records_changed
+  }
 }
 
 test "a loss of nothing gets no extra, whatever the journal has" {
@@ -372,6 +374,9 @@ test "an order is settled just when its present loss is covered, wherever refund
   }
 
   expect next_step(present_loss, payments, plan, overcharged) == :settled
+
+  from_older_journal = Plan { ..plan, overcharged: none }
+  expect next_step(present_loss, payments, from_older_journal, overcharged) == :settled
 }
 
 fn room_in(payment: Payment) -> Int {
