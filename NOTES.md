@@ -5,11 +5,6 @@
   that it has seen, and that's now listed as declined, be made up? Rule 11 forbids it if it was ever
   done. For now it counts as seen done, even if it was only ever pending or declined. So the order
   needs a person, and is repaid once they've checked and refunded it by hand.
-- What should `--round-up` do where the next whole pound is more than the customer paid, as when
-  nothing arrived of a bill of 145.50 EGP? Rule 1 forbids it. For now the extra stops at what was
-  paid, so that order gets 145.50 EGP, and a loss of 43.34 EGP out of 43.50 EGP gets 43.50 EGP.
-- Should a share still be sent once the other refunds cover the loss, so that it holds only extra?
-  For now it is, since an order keeps the amounts that it began with. The order is repaid either way.
 
 ## Rules that must always hold
 1. No customer gets back more than they paid, in whole piasters, by any one way of paying.
@@ -60,10 +55,12 @@
   person.
 - `--round-up` rounds an order's whole loss once, with any overcharge, and that amount is split as a
   loss is. There's no extra if others' refunds, done or pending, already cover the loss itself.
+- The extra stops at what was paid, so a loss of 43.34 EGP out of 43.50 EGP gets 43.50 EGP.
 - The extra is fixed when an order's refunds begin. Giving or dropping the option later changes no
   amount, and isn't changed records.
 - A rounded order is repaid once the done refunds cover its true loss. A share that's still to go is
-  waited for and repeated like any other, unless the split has changed, as after a refund by hand.
+  waited for and repeated like any other, even if it holds only extra, unless the split has changed,
+  as after a refund by hand.
 - Only the journal remembers an extra. If it has no plan for an order that this program has begun to
   refund, the rest is only rounded with `--round-up`, and if the unrounded split doesn't fit.
 - Unless a person has ruled on what's missing, an order needs one if the restaurant or the courier
@@ -88,8 +85,9 @@
 - An order needs a person if its file in the journal is damaged, or can't be saved.
 - A ruling that moves an overcharge to another payment changes the split, even of an order that was
   repaid. But if others have refunded more since, it's repaid once the done refunds cover the loss.
-- An older journal doesn't say which payments a ruling named. There a covered order's overcharge has
-  only moved if a share would change by over a piaster more than others have refunded, if they have.
+- An older journal doesn't say which payments a ruling named. If others have refunded part of such
+  an order, and its loss is covered, its overcharge only counts as moved if a share would change by
+  more than their refunds and a piaster.
 - Nothing is sent for an order while the payment service leaves out a refund that it had listed or
   accepted, whoever made it. Unless the listed ones cover the loss, the order needs a person.
 - Once a refund has been seen done, whatever its key, listing it as declined counts as leaving it
