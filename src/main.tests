@@ -739,6 +739,23 @@ test "a refund that was done counts as unlisted while it's listed as declined, w
   })
 }
 
+test "a pending second try doesn't stand in for a done refund that's listed as declined" {
+  refund = Refund { key: each<Text?>("desk-1", "", none), amount: 2000, status: :done }
+  Peers.add("A1", card_dinner_with(refund))
+  with_list("A1\n", () => {
+    set_peer("courier", :status(401))
+    expect run_command(command).exit_code == 1
+
+    set_peer("courier", :ok)
+    var retried = card_dinner_with(Refund { ..refund, status: :declined })
+    retried.statement.payments[0].refunds.push(Refund { ..refund, status: :pending })
+    Peers.add("A1", retried)
+    account = run_command(command).stdout
+    expect Peers.returned("A1") == [0] and account.starts_with(vanished)
+    expect total_mentioned(account) == 4000
+  })
+}
+
 test "a refund that this program made is known to be done from its reply" {
   Peers.add("A1", card_dinner())
   with_list("A1\n", () => {
