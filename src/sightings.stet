@@ -29,7 +29,7 @@ pub fn listed_as(payments: [Payment], status: RefundStatus) -> List<Sighting> {
 }
 
 // The refunds that have gone back, or are on their way.
-pub fn standing(payments: [Payment]) -> List<Sighting> {
+pub spec fn standing(payments: [Payment]) -> [Sighting] {
   listed_as(payments, :done) + listed_as(payments, :pending)
 }
 
@@ -45,7 +45,9 @@ pub fn vanished(seen: [Sighting], done: [Sighting], payments: [Payment]) -> List
     includes(listed(payments), seen) and includes(standing(payments), done)
   }
 
-  union(beyond(seen, listed(payments)), beyond(done, standing(payments)))
+  // If a declined refund looks like a pending one, either could be the one that was done.
+  pending = beyond(listed_as(payments, :pending), listed_as(payments, :declined))
+  union(beyond(seen, listed(payments)), beyond(done, listed_as(payments, :done) + pending))
 }
 
 // Returns the payments as they'd be if they didn't list these refunds as declined.
