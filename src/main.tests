@@ -310,6 +310,15 @@ test "a reply for less than was asked doesn't close the order" {
   })
 }
 
+test "a reply for more than the payment paid doesn't close the order" {
+  Peers.add("A1", card_dinner())
+  Peers.refund_reply = `{"amount": 13501, "status": "done"}`
+  with_list("A1\n", () => {
+    expect run_command(command).stdout
+      .starts_with("A1: needs a person: the refunds of card-1 already add up to more than it paid")
+  })
+}
+
 test "a timeout, a conflict, a rate limit or a server's error is checked, and then repeated" {
   Peers.add("A1", card_dinner())
   Peers.next_errors["card-1"] = each(408, 409, 429, 500, 502, 503, 504, 599)
@@ -739,6 +748,36 @@ test "a refund that was done counts as unlisted while it's listed as declined, w
   })
 }
 
+test "a repaid order needs a person while a refund by hand that it counted is declined or gone" {
+  desk = Refund { key: "desk-1", amount: 1000, status: :done }
+  ours = Refund { key: "makegood:A1:card-1", amount: 3000, status: :done }
+  entry = """
+    A1: needs a person: the records have changed since refunds began
+      lost 40.00 EGP, for 1 x feteer
+      returned 30.00 EGP to the card (card-1)
+    """
+  declined = "\n  declined 10.00 EGP to the card (card-1)"
+  unconfirmed = "\n  unconfirmed 10.00 EGP to the card (card-1)"
+  Peers.add("A1", card_dinner_with(desk))
+  with_list("A1\n", () => {
+    expect run_command(command).stdout.starts_with("A1: repaid\n")
+    expect Peers.orders["A1"].statement.payments[0].refunds == [desk, ours]
+
+    since = checkpoint()
+    Peers.orders["A1"].statement.payments[0].refunds = [ours, Refund { ..desk, status: :declined }]
+    second = run_command(command)
+    expect second.exit_code == 1 and entry_in(second) == entry + declined + unconfirmed
+
+    Peers.orders["A1"].statement.payments[0].refunds = [ours]
+    third = run_command(command)
+    expect third.exit_code == 1 and entry_in(third) == entry + unconfirmed
+
+    Peers.orders["A1"].statement.payments[0].refunds = [ours, desk]
+    expect run_command(command).stdout.starts_with("A1: repaid\n")
+    expect since.outgoing_calls("POST").is_empty()
+  })
+}
+
 test "a pending second try doesn't stand in for a done refund that's listed as declined" {
   refund = Refund { key: each<Text?>("desk-1", "", none), amount: 2000, status: :done }
   Peers.add("A1", card_dinner_with(refund))
@@ -775,6 +814,37 @@ test "a run goes no further with an order whose refunds it can't save" {
     since = checkpoint()
     expect run_command(command).stdout.starts_with("A1: needs a person: the journal can't be used")
     expect payment_calls(since) == "GET"
+  })
+}
+
+test "an entry doesn't go by what the journal couldn't save" {
+  refund = Refund { key: none, amount: 4000, status: :done }
+  Peers.add("A1", card_dinner_with(refund))
+  with_list("A1\n", () => {
+    expect run_command(command).exit_code == 0
+
+    // Once it was saved, this would count as a second refund, and the first as unconfirmed.
+    Peers.add("A1", card_dinner_with(Refund { ..refund, status: :pending }))
+    main_host().edit_disk(disk => disk.free_bytes = 0)
+    entry = entry_in(run_command(command))
+    expect entry.starts_with("A1: needs a person: the journal can't be used")
+    expect entry.lines()[1..] == ["  pending 40.00 EGP to the card (card-1)"]
+  })
+}
+
+// Later releases read this file, and so does an earlier one after a rollback.
+test "an order's file in the journal keeps its layout" {
+  Peers.add("A1", card_dinner_with(Refund { key: none, amount: 700, status: :declined }))
+  with_list("A1\n", () => {
+    expect run_command(command).exit_code == 0
+
+    by_hand = `{"payment":"card-1","method":"card","amount":700}`
+    share = `{"payment":"card-1","method":"card","amount":4000}`
+    ours = `{"payment":"card-1","method":"card","key":"makegood:A1:card-1","amount":4000}`
+    expect read_file("journal/A1.json")
+      == "\{\"plan\":\{\"loss\":4000,\"shares\":[{share}],\"extra\":0,\"overcharged\":[]\},"
+        + "\"outstanding\":[],\"seen\":[{by_hand},{ours}],\"done\":[{ours}],"
+        + "\"declined\":[{by_hand}],\"keeps_keyed_done\":true\}"
   })
 }
 
@@ -1335,7 +1405,57 @@ test "so does one whose payment was dropped, unless all or nothing arrived, or c
   })
 }
 
+test "an underpaid order is only settled by a ruling that nothing arrived" {
+  Peers.add("A1", dinner(2, 0, [paid_by(:voucher, 2700)]))
+  evidence = """
+      billed 1 x feteer
+      billed 2 x koshari
+      paid 27.00 EGP by voucher (voucher-1)
+    """
+  with_list("A1\n", () => {
+    set_peer("courier", :status(404))
+    since = checkpoint()
+    unruled = run_command(command)
+    expect entry_in(unruled)
+      == "A1: needs a person: the courier service has no record of the order\n{evidence}"
+
+    partial = run_with("A1 missing 1 x feteer")
+    expect entry_in(partial) == "A1: needs a person: 27.00 EGP was paid for a bill of 135.00 EGP"
+
+    misfit = run_with("A1 missing 1 x pizza")
+    expect entry_in(misfit) == "{does_not_fit}the bill has no pizza\n{evidence}"
+    expect [unruled, partial, misfit].all(run => run.exit_code == 1)
+    expect since.outgoing_calls("POST").is_empty()
+
+    expect run_with("A1 missing everything").stdout.starts_with("A1: repaid\n")
+    expect Peers.returned("A1") == [2700]
+  })
+}
+
 // ## Rulings that change
+
+test "a plan binds even if all of it was refused, and its own ruling finishes it" {
+  Peers.add("A1", readme_dinner())
+  for payment in ["card-1", "voucher-1"] { Peers.next_errors[payment] = 401 }
+  with_list("A1\n", () => {
+    set_peer("courier", :status(404))
+    expect run_with("A1 missing 1 x feteer").exit_code == 1 and Peers.returned("A1") == [0, 0]
+
+    since = checkpoint()
+    changed = run_with("A1 missing everything")
+    expect changed.exit_code == 1 and since.outgoing_calls("POST").is_empty()
+    expect entry_in(changed) == """
+      A1: needs a person: the records have changed since refunds began
+        lost 135.00 EGP, for 1 x feteer, 2 x koshari
+        unconfirmed 32.00 EGP to the card (card-1)
+        unconfirmed 8.00 EGP to the voucher (voucher-1)
+      """
+
+    finished = run_with("A1 missing 1 x feteer")
+    expect finished.stdout.starts_with("A1: repaid\n") and finished.stderr.count("waiting") == 1
+    expect Peers.returned("A1") == [3200, 800]
+  })
+}
 
 // What the sources say of the feteer in one run. The koshari arrived.
 type Story = agreed | disputed | unclosed | unrecorded
@@ -1828,6 +1948,31 @@ test "a loss that grew is sent nothing more, and is repaid once a person has cov
     } else {
       expect run.exit_code == 1 and run.stdout.starts_with(records_changed)
     }
+  })
+}
+
+test "a loss that grew as its overcharge moved is repaid once a person has covered it" {
+  Peers.add("A1", twice_paid_dinner(feteer: 0))
+  with_list("A1\n", () => {
+    set_peer("courier", :status(404))
+    _ = run_with("A1 missing 1 x feteer\nA1 overcharged card-2")
+    expect Peers.returned("A1") == [4000, 13_500]
+
+    since = checkpoint()
+    changed = "{feteer_and_koshari}\nA1 overcharged card-1"
+    expect run_with(changed).stdout.starts_with(records_changed)
+
+    refund_card_by_hand(4000)
+    run = run_with(changed)
+    expect run.exit_code == 0 and since.outgoing_calls("POST").is_empty()
+    expect entry_in(run) == """
+      A1: repaid
+        on a person's ruling
+        lost 215.00 EGP, for 1 x feteer, 1 x koshari, an overcharge of 135.00 EGP
+        returned 40.00 EGP to the card (card-1)
+        returned 40.00 EGP to the card (card-1)
+        returned 135.00 EGP to the card (card-2)
+      """
   })
 }
 
@@ -2350,6 +2495,37 @@ test "a bad ruling is reported even where the services' settings aren't set" {
   )
   scenarios.run(main, autostart: false, files: [("orders", list), ("rulings", stated)], () => {
     expect run_command("{command} --rulings rulings")
+      == CommandResult { exit_code: 2, stderr: "makegood: {complaint}\n" }
+  })
+}
+
+test "blank lines and comments count toward a bad line's number, in either file" {
+  (list, stated, complaint) = each(
+    (
+      "\u{feff}# Zamalek\r{"A".repeat(64)}\r\r\t# Dokki\r{"B".repeat(65)}\r",
+      "",
+      "line 5 of the list isn't an order's id",
+    ),
+    (
+      "A1\nA2\n",
+      "\u{feff}##\rA1 missing 1000000 x feteer\r \t\r\t# A2 missing nothing\r"
+        + "#A2 missing everything\r",
+      "line 5 of the rulings isn't a ruling",
+    ),
+  )
+  scenarios.run(main, autostart: false, files: [("orders", list), ("rulings", stated)], () => {
+    expect run_command("{command} --rulings rulings")
+      == CommandResult { exit_code: 2, stderr: "makegood: {complaint}\n" }
+  })
+}
+
+test "missing rulings are reported after a mistake in the list, and before a missing setting" {
+  (list, complaint) = each(
+    ("A1\n", `"absent.txt": no such file or folder`),
+    ("A1\n\nA1, A2\n", "line 3 of the list isn't an order's id"),
+  )
+  scenarios.run(main, autostart: false, files: [("orders", list)], () => {
+    expect run_command("{command} --rulings absent.txt")
       == CommandResult { exit_code: 2, stderr: "makegood: {complaint}\n" }
   })
 }
