@@ -6,7 +6,7 @@ import ./loss { Evidence, Loss }
 import ./money { in_pounds }
 import ./records { Id, Method, Payment, RefundStatus }
 import ./refunds { Plan }
-import ./sightings { Sighting }
+import ./sightings { History, Sighting }
 
 pub type Outcome = fine | repaid | needs_person(Concern)
 
@@ -17,8 +17,7 @@ pub data Findings {
   evidence: Evidence? = none,       // only kept if a person has to rule on it
   payments: List<Payment>? = none,  // none if they couldn't be read
   plan: Plan? = none,
-  seen: List<Sighting> = [],      // the refunds that the journal knows of
-  done: List<Sighting> = [],      // those of them that it had seen done before this check
+  history: History = History {},
   extra_holdup: Concern? = none,  // why a repaid order hasn't had all of its extra
 }
 
@@ -108,7 +107,7 @@ fn Entry.unconfirmed(self, payments: [Payment]) -> List<Sighting> {
     amount: share.amount,
   })
 
-  begun + sightings.beyond(sightings.vanished(@findings.seen, @findings.done, payments), begun)
+  begun + sightings.beyond(@findings.history.vanished(payments), begun)
 }
 
 fn Outcome.describe(self) -> Text {

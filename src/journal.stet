@@ -5,21 +5,16 @@ import json { Json }
 import ./concern { Concern }
 import ./records { Id }
 import ./refunds { Plan, Share }
-import ./sightings { Sighting }
+import ./sightings { History, Sighting }
 
 // No other run can open the journal while this value lasts.
 pub type Journal { folder: Path, lock: io.Lock }
 
 pub data Record {
-  plan: Plan?,  // what this program's refunds were begun under, if any were
-  outstanding: List<Share>,  // the plan's shares that the service isn't known to have accepted
-  seen: List<Sighting> = [],  // every refund that the service has listed or answered with
-  done: List<Sighting> = [],  // those of them that have ever been done
-  declined: List<Sighting> = [],  // those that have no key, and were declined
-  keeps_keyed_done: Bool = false,  // false if it was saved when `done` left out refunds with a key
-} where plan is not none or outstanding.is_empty(), "has outstanding shares but no plan"
-
-Record is Json { is_saved = true }
+  plan: Plan? = none,             // what this program's refunds were begun under, if any were
+  outstanding: List<Share> = [],  // the plan's shares that the service isn't known to have accepted
+  history: History = History {},
+} where plan is not none or outstanding.is_empty()
 
 // Fails with `busy` if another run has it open.
 pub fn open(folder: Path) -> Journal {
@@ -29,33 +24,62 @@ pub fn open(folder: Path) -> Journal {
 
 pub fn Journal.load(self, order: Id) -> Record {
   saved = io.read(@file_for(order)) catch e {
-    if e.reason is :missing {
-      return Record { plan: none, outstanding: [], keeps_keyed_done: true }
-    }
-
+    if e.reason is :missing { return Record {} }
     fail Concern.journal_failed("{e}")
   }
 
-  record = json.decode_saved<Record>(saved) catch e {
+  file = json.decode_saved<RecordFile>(saved) catch e {
     fail Concern.journal_failed("{order}.json is damaged: {e}")
   }
 
-  if record.keeps_keyed_done { return record }
-
-  // Any of its refunds by hand with a key may have been done, so none of them can be paid again.
-  maybe_done = record.seen.filter(seen => seen.key is some(key) and not refunds.is_our_key(key))
-  Record { ..record, done: record.done + maybe_done, keeps_keyed_done: true }
+  from_file(file)
 }
 
 // Once this returns, the record survives a power cut.
 pub fn Journal.save(self, order: Id, record: Record) {
   claim if succeeds {
     any io.save(path, saved, is_durable) returned _ {
-      path == @file_for(order) and json.spells(saved, record) and is_durable
+      path == @file_for(order) and json.spells(saved, to_file(record)) and is_durable
     }
   }
 
-  io.save(@file_for(order), json.encode(record)) catch e { fail Concern.journal_failed("{e}") }
+  io.save(@file_for(order), json.encode(to_file(record))) catch e {
+    fail Concern.journal_failed("{e}")
+  }
 }
 
 fn Journal.file_for(self, order: Id) -> Path { "{@folder}/{order}.json" }
+
+// A record as its file lays it out. Earlier releases left out the fields that have defaults.
+data RecordFile {
+  plan: Plan?,
+  outstanding: List<Share>,
+  seen: List<Sighting> = [],
+  done: List<Sighting> = [],
+  declined: List<Sighting> = [],
+  is_done_complete: Bool = false,  // whether `done` has every refund that was seen done
+} where plan is not none or outstanding.is_empty(), "has outstanding shares but no plan"
+
+RecordFile is Json {
+  is_saved = true
+  is_done_complete as "keeps_keyed_done"
+}
+
+fn to_file(record: Record) -> RecordFile {
+  claim from_file(result) == record
+
+  RecordFile {
+    plan: record.plan,
+    outstanding: record.outstanding,
+    seen: record.history.seen,
+    done: record.history.done,
+    declined: record.history.declined,
+    is_done_complete: true,
+  }
+}
+
+fn from_file(take file: RecordFile) -> Record {
+  var history = History { seen: file.seen, done: file.done, declined: file.declined }
+  if not file.is_done_complete { history.assume_keyed_were_done() }
+  Record { plan: file.plan, outstanding: file.outstanding, history }
+}

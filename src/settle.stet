@@ -182,8 +182,7 @@ fn make_good(
   claim before Services.refund(_, _, _) {
     last Journal.load(_, _) returned earlier
       and any Services.gather(_, _, _) returned reading {
-        sightings.includes(sightings.listed(reading.payments()), earlier.seen)
-          and sightings.includes(sightings.standing(reading.payments()), earlier.done)
+        earlier.history.is_still_listed_in(reading.payments())
       }
   }
 
@@ -192,8 +191,7 @@ fn make_good(
   claim after Journal.load(_, _) returned earlier {
     Journal.save called
       or every Services.gather(_, _, _) returned reading {
-        sightings.includes(earlier.seen, sightings.listed(reading.payments()))
-          and sightings.includes(earlier.done, sightings.listed_as(reading.payments(), :done))
+        earlier.history.knows_all_in(reading.payments())
       }
   }
 
@@ -201,11 +199,9 @@ fn make_good(
   // that has been done is saved as done.
   claim before Journal.save(_, _, record) {
     last Journal.load(_, _) returned earlier
-      and sightings.includes(record.seen, earlier.seen)
-      and sightings.includes(record.done, earlier.done)
+      and record.history.keeps_all_of(earlier.history)
       and any Services.gather(_, _, _) returned reading {
-        sightings.includes(record.seen, sightings.listed(reading.payments()))
-          and sightings.includes(record.done, sightings.listed_as(reading.payments(), :done))
+        record.history.knows_all_in(reading.payments())
       }
   }
 
@@ -239,13 +235,12 @@ fn make_good(
   ruling = ruling_on(order, ruled)
   var record = log.load(order)
   findings.plan = record.plan
-  findings.seen = record.seen
-  findings.done = record.done
+  findings.history = record.history
   reading = apis.gather(order, needs_both: ruling.missing is not none)
   var payments = copy reading.payments()
   findings.payments = payments
   remember(log, order, edit record, payments)
-  findings.seen = record.seen
+  findings.history = record.history
 
   evidence = match reading {
     :whole(whole) => whole
@@ -259,7 +254,7 @@ fn make_good(
 
   findings.loss = lost
 
-  forgotten = sightings.vanished(record.seen, record.done, payments)
+  forgotten = record.history.vanished(payments)
   credible = sightings.without_declined(payments, forgotten)
   :send(plan, unsent) = refunds.next_step(
     lost.amount, credible, record.plan, lost.overcharge, round_up,
@@ -327,20 +322,10 @@ spec fn done_by_reply() -> Int {
 // Saves the refunds that these payments list, so that none is paid again if the service stops
 // listing it. If that fails, so does the order, since a later round wouldn't know of them.
 fn remember(log: Journal, order: Id, edit record: Record, payments: [Payment]) {
-  // A refund with no key stays done or declined. If it isn't listed as that, any that looks like it
-  // is another.
-  done = sightings.listed_as(payments, :done)
-  declined = sightings.without_key(sightings.listed_as(payments, :declined))
-  known = sightings.listed(payments)
-    + sightings.without_key(sightings.beyond(record.done, done))
-    + sightings.beyond(record.declined, declined)
-
   updated = Record {
     ..record,
     outstanding: refunds.unlisted(record.outstanding, payments),
-    seen: sightings.union(record.seen, known),
-    done: sightings.union(record.done, done),
-    declined: sightings.union(record.declined, declined),
+    history: record.history.updated(payments),
   }
 
   if updated == record { return }
