@@ -1,5 +1,6 @@
-// Decides which refunds an order still needs. The same records always give the same plan, however
-// much of it has been carried out, so a run that was cut short can be picked up by the next.
+// Decides which refunds an order still needs. A plan follows from the order's records, any ruling
+// and `--round-up`, however much of it has been carried out. The last two can differ between runs,
+// so the journal keeps the plan, and a later run only picks it up if it still fits.
 import ./concern { Concern }
 import ./money { Piasters }
 import ./overcharge { Overcharge }
@@ -82,7 +83,7 @@ pub fn next_step(
   loss: Piasters,
   payments: Payments,
   earlier: Plan?,
-  overcharged: Overcharge? = none,
+  overcharge: Overcharge? = none,
   round_up: Bool = false,
 ) -> Step {
   require loss <= payments.sum(payment => payment.amount)
@@ -95,7 +96,7 @@ pub fn next_step(
   // or a payment has had too much.
   claim if payments.sum(payment => completed(payment)) >= loss
       and (earlier?.loss else 0) <= loss
-      and (overcharged is none or earlier is none or earlier?.overcharged == overcharged?.payments)
+      and (overcharge is none or earlier is none or earlier?.overcharged == overcharge?.payments)
       and every payment in payments { committed(payment) <= payment.amount } {
     succeeds
   }
@@ -144,7 +145,7 @@ pub fn next_step(
   }
 
   for payment in payments {
-    if refunded_by_us(payment) + refunded_by_others(payment) > payment.amount {
+    if ours_done_or_pending(payment) + others_done_or_pending(payment) > payment.amount {
       fail Concern.over_refunded(payment.id)
     }
   }
@@ -152,15 +153,15 @@ pub fn next_step(
   if earlier is some(begun) and begun.loss > loss { fail Concern.records_changed }
   if covers(payments, loss) {
     begun = earlier else return :settled
-    if has_overcharge_moved(begun, payments, overcharged) { fail Concern.records_changed }
+    if has_overcharge_moved(begun, payments, overcharge) { fail Concern.records_changed }
     if begun.extra == 0 or loss == 0 or begun.loss < loss { return :settled }
 
     // A share that holds only extra may still be due. If none can be sent, the loss is back anyway.
-    return what_to_send(loss, begun.extra, payments, earlier, overcharged) catch _ { Step.settled }
+    return what_to_send(loss, begun.extra, payments, earlier, overcharge) catch _ { Step.settled }
   }
 
-  extra = earlier?.extra else if round_up { extra_for(loss, payments, overcharged) } else { 0 }
-  what_to_send(loss, extra, payments, earlier, overcharged)
+  extra = earlier?.extra else if round_up { extra_for(loss, payments, overcharge) } else { 0 }
+  what_to_send(loss, extra, payments, earlier, overcharge)
 }
 
 // The refunds that are done, whoever made them, come to at least the loss.
@@ -168,7 +169,7 @@ pub fn covers(payments: [Payment], loss: Piasters) -> Bool {
   claim result == (payments.sum(payment => completed(payment)) >= loss)
   claim if loss == 0 { result }
 
-  payments.sum(payment => returned_to(payment)) >= loss
+  payments.sum(payment => total_done(payment)) >= loss
 }
 
 // Fails with a Concern unless the plan still fits the records, and has a share to send.
@@ -177,10 +178,10 @@ fn what_to_send(
   extra: Extra,
   payments: Payments,
   earlier: Plan?,
-  overcharged: Overcharge?,
+  overcharge: Overcharge?,
 ) -> Step {
   due = with_extra(loss, extra, payments) else fail Concern.records_changed
-  amounts = divide(due, payments, overcharged)
+  amounts = divide(due, payments, overcharge)
   var shares = List<Share>(), unsent = List<Share>()
   for at, payment in payments {
     invariant every share in unsent { is_safe(share, payments) }
@@ -204,7 +205,7 @@ fn what_to_send(
     if share.amount > 0 { shares.push(share) }
 
     if has_ours(payment) {
-      if requested_by_us(payment) != share.amount { fail Concern.records_changed }
+      if ours_in_any_status(payment) != share.amount { fail Concern.records_changed }
     } else if share.amount > 0 {
       unsent.push(share)
     }
@@ -213,7 +214,7 @@ fn what_to_send(
   named = if earlier is some(begun) {
     begun.overcharged
   } else {
-    some(overcharged?.payments else [])
+    some(overcharge?.payments else [])
   }
 
   plan = Plan { loss, shares, extra, overcharged: named }
@@ -224,11 +225,11 @@ fn what_to_send(
 }
 
 // Returns what takes a loss to the next whole pound, or to all that was paid if that's less.
-fn extra_for(loss: Piasters, payments: [Payment], overcharged: Overcharge?) -> Extra {
+fn extra_for(loss: Piasters, payments: [Payment], overcharge: Overcharge?) -> Extra {
   proved require loss <= payments.sum(payment => payment.amount)
 
-  if payments.sum(payment => refunded_by_others(payment)) >= loss { return 0 }
-  if was_begun_with(divide(loss, payments, overcharged), payments) { return 0 }
+  if payments.sum(payment => others_done_or_pending(payment)) >= loss { return 0 }
+  if was_begun_with(divide(loss, payments, overcharge), payments) { return 0 }
 
   paid: Int = payments.sum(payment => payment.amount)
   min(loss.round_up(100), paid) - loss
@@ -241,7 +242,7 @@ fn was_begun_with(amounts: [Piasters], payments: [Payment]) -> Bool {
   }
 
   for at, payment in payments {
-    if has_ours(payment) and requested_by_us(payment) != amounts[at] { return false }
+    if has_ours(payment) and ours_in_any_status(payment) != amounts[at] { return false }
   }
 
   payments.any(payment => has_ours(payment))
@@ -253,21 +254,21 @@ fn with_extra(loss: Piasters, extra: Extra, payments: [Payment]) -> Piasters? {
   Piasters.of(loss + extra)
 }
 
-// Divides what others haven't refunded among the payments. An overcharge comes first, and the rest
-// is in proportion to what's then left of each. So a voucher never turns into money on a card, or
-// the other way around.
-fn divide(loss: Piasters, payments: [Payment], overcharged: Overcharge?) -> List<Piasters> {
-  proved require loss <= payments.sum(payment => payment.amount)
+// `due` is a loss with any extra. Divides the part of it that others haven't refunded among the
+// payments. An overcharge comes first, and the rest is in proportion to what's then left of each.
+// So a voucher never turns into money on a card, or the other way around.
+fn divide(due: Piasters, payments: [Payment], overcharge: Overcharge?) -> List<Piasters> {
+  proved require due <= payments.sum(payment => payment.amount)
   claim result.size == payments.size
   claim every at, payment in payments { from_others(payment) + result[at] <= payment.amount }
-  claim result.sum() == max(loss - payments.sum(payment => from_others(payment)), 0)
+  claim result.sum() == max(due - payments.sum(payment => from_others(payment)), 0)
 
-  by_others: Int = payments.sum(payment => refunded_by_others(payment))
-  owed = max(loss - by_others, 0)
-  first = toward_overcharge(owed, payments, overcharged)
+  by_others: Int = payments.sum(payment => others_done_or_pending(payment))
+  owed = max(due - by_others, 0)
+  first = toward_overcharge(owed, payments, overcharge)
   room = List.filled_by(
     payments.size,
-    at => Piasters(payments[at].amount - refunded_by_others(payments[at]) - first[at]),
+    at => Piasters(payments[at].amount - others_done_or_pending(payments[at]) - first[at]),
   )
 
   rest = money.split(owed - first.sum(), room)
@@ -279,7 +280,7 @@ fn divide(loss: Piasters, payments: [Payment], overcharged: Overcharge?) -> List
 fn toward_overcharge(
   owed: Piasters,
   payments: [Payment],
-  overcharged: Overcharge?,
+  overcharge: Overcharge?,
 ) -> List<Piasters> {
   claim result.size == payments.size and result.sum() <= owed
   claim every at, payment in payments {
@@ -287,14 +288,14 @@ fn toward_overcharge(
   }
 
   var amounts = List<Piasters>.filled(payments.size, 0)
-  ruled = overcharged else return amounts
+  ruled = overcharge else return amounts
 
   var unallotted = ruled.excess
   for id in ruled.payments {
     at = payments.find_where(payment => payment.id == id) else panic("the ruling fits the order")
     allotment = min(unallotted, payments[at].amount)
     unallotted -= allotment
-    unreturned = max(allotment - refunded_by_others(payments[at]), 0)
+    unreturned = max(allotment - others_done_or_pending(payments[at]), 0)
     amounts[at] = min(unreturned, owed - amounts.sum())
   }
 
@@ -303,10 +304,10 @@ fn toward_overcharge(
 
 // A ruling can change a plan's split and not its loss. A later refund by hand changes the split
 // too, and may finish the job, but then the shares no longer add up to the same.
-fn has_overcharge_moved(begun: Plan, payments: [Payment], overcharged: Overcharge?) -> Bool {
-  claim if overcharged is none or begun.overcharged == overcharged?.payments { not result }
+fn has_overcharge_moved(begun: Plan, payments: [Payment], overcharge: Overcharge?) -> Bool {
+  claim if overcharge is none or begun.overcharged == overcharge?.payments { not result }
 
-  ruled = overcharged else return false
+  ruled = overcharge else return false
   if begun.overcharged is some(named) and (named.is_empty() or named == ruled.payments) {
     return false
   }
@@ -355,22 +356,23 @@ fn has_ours(payment: Payment) -> Bool {
   payment.refunds.any(refund => is_ours(refund))
 }
 
-// Returns what has finished going back to a payment.
-fn returned_to(payment: Payment) -> Int {
+// These add up a payment's refunds. The claims use the spec functions above, which are kept apart
+// so that one slip can't change both.
+fn total_done(payment: Payment) -> Int {
   payment.refunds.sum(refund => if refund.status is :done { refund.amount } else { 0 })
 }
 
-fn requested_by_us(payment: Payment) -> Int {
+fn ours_in_any_status(payment: Payment) -> Int {
   claim committed(payment) <= from_others(payment) + result
 
   payment.refunds.sum(refund => if is_ours(refund) { refund.amount } else { 0 })
 }
 
-fn refunded_by_us(payment: Payment) -> Int {
+fn ours_done_or_pending(payment: Payment) -> Int {
   payment.refunds.sum(refund => if is_ours(refund) { unless_declined(refund) } else { 0 })
 }
 
-fn refunded_by_others(payment: Payment) -> Int {
+fn others_done_or_pending(payment: Payment) -> Int {
   claim result == from_others(payment)
 
   payment.refunds.sum(refund => if is_ours(refund) { 0 } else { unless_declined(refund) })

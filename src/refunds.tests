@@ -366,7 +366,7 @@ test "an order is settled just when its present loss is covered, wherever refund
 
   present_loss = min(loss + (growth else 0), paid)
   for at in 0..3 {
-    short = present_loss - payments.sum(payment => returned_to(payment))
+    short = present_loss - payments.sum(payment => total_done(payment))
     if short <= 0 { break }
 
     expect next_step(present_loss, payments, plan, overcharged) fails Concern.records_changed
