@@ -16,7 +16,15 @@ pub data Plan {
   loss: Piasters,
   shares: List<Share>,
   extra: Extra = 0,
-  overcharged: List<Id>? = none,  // the payments that its ruling named, or none in an older journal
+  overcharged: List<Id>? = none,  // how the journal spells `ruling()`
+}
+
+// What was ruled about an overcharge when a plan was begun. An older journal didn't record that.
+type PlannedRuling = no_overcharge | overcharged(payments: List<Id>) | unrecorded
+
+fn Plan.ruling(self) -> PlannedRuling {
+  named = @overcharged else return :unrecorded
+  if named.is_empty() { :no_overcharge } else { :overcharged(named) }
 }
 
 // `unsent` has the plan's shares that the payment service doesn't list.
@@ -302,31 +310,45 @@ fn toward_overcharge(
   amounts
 }
 
-// A ruling can change a plan's split and not its loss. A later refund by hand changes the split
-// too, and may finish the job, but then the shares no longer add up to the same.
+// A new ruling can move an overcharge to another payment, which changes a plan's split and not its
+// loss.
 fn has_overcharge_moved(begun: Plan, payments: [Payment], overcharge: Overcharge?) -> Bool {
   claim if overcharge is none or begun.overcharged == overcharge?.payments { not result }
 
   ruled = overcharge else return false
-  if begun.overcharged is some(named) and (named.is_empty() or named == ruled.payments) {
-    return false
+  match begun.ruling() {
+    :no_overcharge => false
+    :overcharged(named) => has_moved_from(named, begun, payments, ruled)
+    :unrecorded => seems_to_have_moved(begun, payments, ruled)
   }
+}
 
-  due = with_extra(begun.loss, begun.extra, payments) else return false
-  amounts = divide(due, payments, ruled)
-  if amounts.sum() != begun.shares.sum(share => share.amount) { return false }
+// A refund by hand that moves changes the split too, so the ruling itself has to make a difference.
+fn has_moved_from(named: [Id], begun: Plan, payments: [Payment], ruled: Overcharge) -> Bool {
+  if named == ruled.payments { return false }
 
-  // They do still add up if a refund by hand has moved, so the ruling has to make a difference.
-  var leeway = 0
-  if begun.overcharged is some(named) {
-    listed = named.filter(id => payments.any(payment => payment.id == id))
-    if divide(due, payments, Overcharge { ..ruled, payments: listed }) == amounts { return false }
-  } else if amounts.sum() < due {
-    // With no earlier ruling to compare, allow for all of others' refunds to move, and for
-    // rounding.
-    leeway = due - amounts.sum() + 1
-  }
+  amounts = divide_again(begun, payments, ruled) else return false
+  listed = named.filter(id => payments.any(payment => payment.id == id))
+  divide_again(begun, payments, Overcharge { ..ruled, payments: listed }) != amounts
+    and has_share_shifted(begun, payments, amounts, leeway: 0)
+}
 
+// With no earlier ruling to compare, this allows for all of others' refunds to have moved, and then
+// for a piaster of rounding.
+fn seems_to_have_moved(begun: Plan, payments: [Payment], ruled: Overcharge) -> Bool {
+  amounts = divide_again(begun, payments, ruled) else return false
+  by_others = begun.loss + begun.extra - amounts.sum()
+  has_share_shifted(begun, payments, amounts, leeway: if by_others > 0 { by_others + 1 } else { 0 })
+}
+
+// Returns what each payment would get if the plan were made now, or none if the total would differ,
+// as it does after a further refund by hand.
+fn divide_again(begun: Plan, payments: [Payment], ruled: Overcharge) -> List<Piasters>? {
+  amounts = divide(try with_extra(begun.loss, begun.extra, payments), payments, ruled)
+  if amounts.sum() == begun.shares.sum(share => share.amount) { amounts } else { none }
+}
+
+fn has_share_shifted(begun: Plan, payments: [Payment], amounts: [Piasters], leeway: Int) -> Bool {
   begun.shares.any(share => {
     payments.find_where(payment => payment.id == share.payment) is not some(at)
       or (amounts[at] - share.amount).abs() > leeway
