@@ -158,18 +158,23 @@ pub fn next_step(
     }
   }
 
-  if earlier is some(begun) and begun.loss > loss { fail Concern.records_changed }
-  if covers(payments, loss) {
-    begun = earlier else return :settled
-    if has_overcharge_moved(begun, payments, overcharge) { fail Concern.records_changed }
-    if begun.extra == 0 or loss == 0 or begun.loss < loss { return :settled }
-
-    // A share that holds only extra may still be due. If none can be sent, the loss is back anyway.
-    return what_to_send(loss, begun.extra, payments, earlier, overcharge) catch _ { Step.settled }
+  is_covered = covers(payments, loss)
+  if earlier is some(begun) {
+    has_changed =
+      begun.loss > loss or (is_covered and has_overcharge_moved(begun, payments, overcharge))
+    if has_changed { fail Concern.records_changed }
   }
 
+  if loss == 0 or (is_covered and earlier is none) { return :settled }
+
+  // A plan that fits is carried out to its last share. Failing that, only the loss matters.
   extra = earlier?.extra else if round_up { extra_for(loss, payments, overcharge) } else { 0 }
-  what_to_send(loss, extra, payments, earlier, overcharge)
+  match fitting_plan(loss, extra, payments, earlier, overcharge) {
+    some((plan, unsent)) if not unsent.is_empty() => :send(plan, unsent)
+    _ if is_covered => :settled
+    some(_) => fail what_holds_up(payments)
+    none => fail Concern.records_changed
+  }
 }
 
 // The refunds that are done, whoever made them, come to at least the loss.
@@ -180,15 +185,16 @@ pub fn covers(payments: [Payment], loss: Piasters) -> Bool {
   payments.sum(payment => total_done(payment)) >= loss
 }
 
-// Fails with a Concern unless the plan still fits the records, and has a share to send.
-fn what_to_send(
+// Returns the plan for these records, and its shares that they don't list. Returns none if that
+// isn't the earlier plan, or if this program's refunds so far don't follow it.
+fn fitting_plan(
   loss: Piasters,
   extra: Extra,
   payments: Payments,
   earlier: Plan?,
   overcharge: Overcharge?,
-) -> Step {
-  due = with_extra(loss, extra, payments) else fail Concern.records_changed
+) -> (Plan, List<Share>)? {
+  due = try with_extra(loss, extra, payments)
   amounts = divide(due, payments, overcharge)
   var shares = List<Share>(), unsent = List<Share>()
   for at, payment in payments {
@@ -213,23 +219,17 @@ fn what_to_send(
     if share.amount > 0 { shares.push(share) }
 
     if has_ours(payment) {
-      if ours_in_any_status(payment) != share.amount { fail Concern.records_changed }
+      if ours_in_any_status(payment) != share.amount { return none }
     } else if share.amount > 0 {
       unsent.push(share)
     }
   }
 
-  named = if earlier is some(begun) {
-    begun.overcharged
-  } else {
-    some(overcharge?.payments else [])
+  if earlier is some(begun) {
+    return if begun.loss == loss and begun.shares == shares { (begun, unsent) } else { none }
   }
 
-  plan = Plan { loss, shares, extra, overcharged: named }
-  if earlier is some(begun) and begun != plan { fail Concern.records_changed }
-  if unsent.is_empty() { fail what_holds_up(payments) }
-
-  :send(plan, unsent)
+  (Plan { loss, shares, extra, overcharged: some(overcharge?.payments else []) }, unsent)
 }
 
 // Returns what takes a loss to the next whole pound, or to all that was paid if that's less.
