@@ -5,6 +5,7 @@ import cli
 import io
 import system
 import ./account
+import ./checks
 import ./journal
 import ./order_list
 import ./rulings
@@ -33,8 +34,8 @@ type Wait = Duration where it > 0s
 type TimeLimit = Duration where it > 0s
 
 // `make_good` requests every refund and saves every record, so its claims cover them all.
-claim never uses services.Services.refund except [settle.make_good]
-claim never uses journal.Journal.save except [settle.make_good]
+claim never uses services.Services.refund except [checks.Run.make_good]
+claim never uses journal.Journal.save except [checks.Run.make_good]
 
 claim never uses network except [
   services.from_env,
@@ -85,7 +86,8 @@ fn main() -> u8 {
     deadline: started + options.time_limit,
   }
 
-  entries = settle.settle_all(apis, log, orders, ruled, options.round_up, pace)
+  run = checks.Run { apis, log, rulings: ruled, round_up: options.round_up }
+  entries = settle.settle_all(run, orders, pace)
   io.write_stdout(account.render(entries)) catch e {
     return io.report(account_lost, "makegood: can't print the account, so run this again: {e}")
   }

@@ -1,15 +1,8 @@
-// Takes each order from the services' records to its entry in the account.
+// Checks every order in the list, and goes back to those that are still in doubt.
 import tasks
-import ./account { Entry, Findings, Outcome }
-import ./concern { Concern }
-import ./delivery
-import ./journal { Journal, Record }
-import ./loss { Evidence }
-import ./records { Id, Payment }
-import ./refunds { Plan, Share }
-import ./rulings { Rulings, ruling_on }
-import ./services { Services }
-import ./sightings
+import ./account { Entry, Findings }
+import ./checks { Run }
+import ./records { Id }
 
 const rounds_that_repeat = 2
 
@@ -17,38 +10,31 @@ const rounds_that_repeat = 2
 // `deadline` is when the run would reach its time limit if it never waited.
 pub data Pace { jobs: Int, wait: Duration, deadline: MonotonicTime }
 
-// Works in rounds. The first visits every order, and each later one waits and then visits those
+// Works in rounds. The first checks every order, and each later one waits and then checks those
 // that are still in doubt. By then any earlier request, even one from a run that was killed, has
 // either shown up in the payment service's records or never will. The last round repeats nothing,
 // and finds out what became of the last attempts.
 //
-// The time limit only stops a visit or a wait from starting. Canceling a visit would leave an order
+// The time limit only stops a check or a wait from starting. Canceling a check would leave an order
 // partly refunded, and a shorter wait could get a refund paid twice.
-pub fn settle_all(
-  apis: Services,
-  log: Journal,
-  orders: [Id],
-  ruled: Rulings,
-  round_up: Bool,
-  pace: Pace,
-) -> List<Entry> {
+pub fn settle_all(run: Run, orders: [Id], pace: Pace) -> List<Entry> {
   claim result.size == orders.size and every at, entry in result { entry.order == orders[at] }
   claim every entry in result {
     (entry.outcome is :needs_person(:not_reached) and entry.findings.payments is none)
-      or any visit(_, _, _, _, _, _) returned visited { visited == entry }
+      or any Run.check returned checked { checked == entry }
   }
 
-  // Whatever the time limit, a visit that may repeat a refund comes after a whole wait.
-  claim before visit(_, _, _, _, _, may_repeat) {
+  // Whatever the time limit, a check that may repeat a refund comes after a whole wait.
+  claim before Run.check(may_repeat: may_repeat) {
     if may_repeat { last pause(length) returned some(_) and length == pace.wait }
   }
 
-  claim before make_good(round_up: may_round) { may_round == round_up }
+  claim before checks.Run.make_good(used) { used.round_up == run.round_up }
 
   var deadline = pace.deadline
   var entries = tasks.map(orders, max_tasks: pace.jobs, order => {
     if has_passed(deadline) { return not_reached(order) }
-    visit(apis, log, order, ruled, round_up, may_repeat: false)
+    run.check(order, may_repeat: false)
   })
 
   for round in 0..rounds_that_repeat + 1 {
@@ -65,7 +51,7 @@ pub fn settle_all(
     may_repeat = round < rounds_that_repeat
     entries = tasks.map(entries, max_tasks: pace.jobs, entry => {
       if is_in_doubt(entry) and not has_passed(deadline) {
-        visit(apis, log, entry.order, ruled, round_up, may_repeat)
+        run.check(entry.order, may_repeat)
       } else {
         entry
       }
@@ -90,280 +76,4 @@ fn not_reached(order: Id) -> Entry {
 fn is_in_doubt(entry: Entry) -> Bool {
   entry.holdup()
     is some(:no_answer(_, _) | :refund_unconfirmed | :refund_pending | :refund_vanished)
-}
-
-fn visit(
-  apis: Services,
-  log: Journal,
-  order: Id,
-  ruled: Rulings,
-  round_up: Bool,
-  may_repeat: Bool,
-) -> Entry {
-  claim result.order == order
-  claim result.outcome is :needs_person(_)
-    or any make_good(_, _, settled, _, _, _, _) returned outcome {
-      settled == order and outcome == result.outcome
-    }
-
-  var findings = Findings { has_ruling: ruled.has(order) }
-  outcome = make_good(apis, log, order, ruled, round_up, may_repeat, edit findings) catch reason {
-    Outcome.needs_person(reason)
-  }
-
-  Entry { order, outcome, findings }
-}
-
-// Decides from what the services say now, and sends each missing refund once.
-fn make_good(
-  apis: Services,
-  log: Journal,
-  order: Id,
-  ruled: Rulings,
-  round_up: Bool,
-  may_repeat: Bool,
-  edit findings: Findings,
-) -> Outcome {
-  // Money only moves if the sources have just agreed or a person has ruled on what's missing, and
-  // the payment has room for it.
-  claim before Services.refund(_, refunded, share) {
-    refunded == order
-      and any Services.gather(_, asked, _) returned reading {
-        asked == order
-          and reading is :whole(evidence)
-          and is_agreed_or_ruled(order, evidence, ruled)
-          and refunds.is_safe(share, evidence.statement.payments)
-      }
-  }
-
-  // What's sent is a share of the plan that was last saved, and that plan is for the loss that the
-  // records show. With everyone's refunds so far, all that it has outstanding fits in that loss
-  // and its extra.
-  claim before Services.refund(_, _, share) {
-    last Journal.save(_, saved, record) returned _
-      and saved == order
-      and record.plan is some(plan)
-      and plan.shares.has(share)
-      and record.outstanding.has(share)
-      and any Services.gather(_, _, _) returned reading {
-        reading is :whole(evidence)
-          and loss.assess(evidence, ruling_on(order, ruled)) returns lost
-          and plan.loss == lost.amount
-          and evidence.statement.payments.sum(payment => refunds.committed(payment))
-              + record.outstanding.sum(owed => owed.amount)
-            <= lost.amount + plan.extra
-      }
-  }
-
-  // A new plan has no extra, unless this run was asked to round up, and then it has just that.
-  claim before Journal.save(_, _, record) {
-    last Journal.load(_, _) returned earlier
-      and if earlier.plan is none and record.plan is some(plan) and plan.extra != 0 {
-        round_up
-          and any Services.gather(_, _, _) returned reading {
-            refunds.is_rounded_up(plan, reading.payments())
-          }
-      }
-  }
-
-  // There's one reading of the records, and no payment gets two requests on the strength of it.
-  claim Services.gather.calls.size <= 1
-  claim before Services.refund(_, _, share) { is_untried(share.payment) }
-
-  // A repeat needs a round that allows it, and a share that the journal still has in doubt.
-  claim before Services.refund(_, _, share) {
-    last Journal.load(_, loaded) returned earlier
-      and loaded == order
-      and if earlier.plan is not none { may_repeat and earlier.outstanding.has(share) }
-  }
-
-  // Nothing is sent unless the records still list every refund that the journal has seen, and each
-  // one that it has seen done still counts toward the loss.
-  claim before Services.refund(_, _, _) {
-    last Journal.load(_, _) returned earlier
-      and any Services.gather(_, _, _) returned reading {
-        earlier.history.is_still_listed_in(reading.payments())
-      }
-  }
-
-  // A refund that's new to the journal, or newly done, leads to a save, whatever the other services
-  // answered.
-  claim after Journal.load(_, _) returned earlier {
-    Journal.save called
-      or every Services.gather(_, _, _) returned reading {
-        earlier.history.knows_all_in(reading.payments())
-      }
-  }
-
-  // Every save has all the refunds that were seen before, and all those that were just listed. Any
-  // that has been done is saved as done.
-  claim before Journal.save(_, _, record) {
-    last Journal.load(_, _) returned earlier
-      and record.history.keeps_all_of(earlier.history)
-      and any Services.gather(_, _, _) returned reading {
-        record.history.knows_all_in(reading.payments())
-      }
-  }
-
-  // No save changes a plan that was begun, or puts a share back among the outstanding ones.
-  claim before Journal.save(_, saved, record) {
-    saved == order
-      and last Journal.load(_, _) returned earlier
-      and if earlier.plan is not none {
-        record.plan == earlier.plan
-          and every share in record.outstanding { earlier.outstanding.has(share) }
-      }
-  }
-
-  // An order is only closed if the sources agree or a person has ruled on what's missing, and the
-  // refunds that are done cover its loss.
-  claim if succeeds {
-    any Services.gather(_, asked, _) returned reading {
-      asked == order
-        and reading is :whole(evidence)
-        and is_agreed_or_ruled(order, evidence, ruled)
-        and loss.assess(evidence, ruling_on(order, ruled)) returns lost
-        and findings.loss == lost
-        and evidence.statement.payments.sum(payment => refunds.completed(payment)) + done_by_reply()
-          >= lost.amount
-        and findings.payments is some(reported)
-        and reported.sum(payment => refunds.completed(payment)) >= lost.amount
-        and (result is :fine) == (lost.amount == 0)
-    }
-  }
-
-  ruling = ruling_on(order, ruled)
-  var record = log.load(order)
-  findings.plan = record.plan
-  findings.history = record.history
-  reading = apis.gather(order, needs_both: ruling.missing is not none)
-  var payments = copy reading.payments()
-  findings.payments = payments
-  remember(log, order, edit record, payments)
-  findings.history = record.history
-
-  evidence = match reading {
-    :whole(whole) => whole
-    :statement_only(_, reason) => fail reason
-  }
-
-  lost = loss.assess(evidence, ruling) catch reason {
-    if reason.calls_for_a_ruling() { findings.evidence = evidence }
-    fail reason
-  }
-
-  findings.loss = lost
-
-  forgotten = record.history.vanished(payments)
-  credible = sightings.without_declined(payments, forgotten)
-  :send(plan, unsent) = refunds.next_step(
-    lost.amount, credible, record.plan, lost.overcharge, round_up,
-  ) else return if lost.amount == 0 { :fine } else { :repaid }
-
-  // Money that the service no longer lists may still have reached the customer.
-  if not forgotten.is_empty() {
-    return held_up(:refund_vanished, plan, payments, edit findings)
-  }
-
-  if record.plan is not none {
-    if not unsent.all(share => record.outstanding.has(share)) {
-      return held_up(:refund_vanished, plan, payments, edit findings)
-    }
-
-    // An earlier attempt that isn't listed yet may still be on its way.
-    if not may_repeat {
-      return held_up(:refund_unconfirmed, plan, payments, edit findings)
-    }
-  }
-
-  // This saves even a plan that was just loaded, since an earlier save may not have been synced.
-  record = Record { ..record, plan, outstanding: unsent }
-  log.save(order, record)
-  findings.plan = plan
-  failure = send_shares(apis, order, unsent, edit payments)
-  findings.payments = payments
-  remember(log, order, edit record, payments)
-  if failure is some(reason) { return held_up(reason, plan, payments, edit findings) }
-
-  match refunds.next_step(lost.amount, payments, plan, lost.overcharge) {
-    :settled => :repaid
-    :send(_, _) => panic("every share has had an answer")
-  }
-}
-
-// A share that didn't go leaves the order to a person, unless all that's missing is extra.
-fn held_up(reason: Concern, plan: Plan, payments: [Payment], edit findings: Findings) -> Outcome {
-  if plan.extra == 0 or not refunds.covers(payments, plan.loss) { fail reason }
-
-  findings.extra_holdup = reason
-  :repaid
-}
-
-spec fn is_agreed_or_ruled(order: Id, evidence: Evidence, ruled: Rulings) -> Bool {
-  delivery.is_agreed(evidence.statement.lines, evidence.sources)
-    or (ruled.get(order) is some(ruling) and ruling.missing is not none)
-}
-
-// No refund to this payment has been requested so far.
-spec fn is_untried(payment: Id) -> Bool {
-  (every Services.refund(_, _, sent) returned _ { sent.payment != payment })
-    and every Services.refund(_, _, sent) failed _ { sent.payment != payment }
-}
-
-// What the payment service's replies so far have said is done.
-spec fn done_by_reply() -> Int {
-  Services.refund.calls.sum(call => if call.result is some(refund) and refund.status is :done {
-    refund.amount
-  } else {
-    0
-  })
-}
-
-// Saves the refunds that these payments list, so that none is paid again if the service stops
-// listing it. If that fails, so does the order, since a later round wouldn't know of them.
-fn remember(log: Journal, order: Id, edit record: Record, payments: [Payment]) {
-  updated = Record {
-    ..record,
-    outstanding: refunds.unlisted(record.outstanding, payments),
-    history: record.history.updated(payments),
-  }
-
-  if updated == record { return }
-
-  record = updated
-  log.save(order, record)
-}
-
-// Adds each refund that the service answers with to its payment. One that fails doesn't hold up the
-// rest, and the failure is returned.
-fn send_shares(apis: Services, order: Id, shares: [Share], edit payments: [Payment]) -> Concern? {
-  proved require every i in 0..shares.size {
-    every j in 0..i { shares[i].payment != shares[j].payment }
-  }
-
-  claim before Services.refund(_, _, share) { is_untried(share.payment) }
-  claim payments.sum(payment => refunds.completed(payment))
-    <= (old payments).sum(payment => refunds.completed(payment)) + done_by_reply()
-
-  var failure: Concern? = none
-  for done, share in shares {
-    // Without this, the proof that no payment is asked twice is a long search, which can fail.
-    invariant every later in done..shares.size { is_untried(shares[later].payment) }
-    invariant payments.sum(payment => refunds.completed(payment))
-      <= (old payments).sum(payment => refunds.completed(payment)) + done_by_reply()
-
-    refund = apis.refund(order, share) catch reason {
-      Log.line("makegood: refunding {share.payment} for {order}: {reason.describe()}")
-
-      // A refund that may have gone through has to be checked, whatever became of the others.
-      if failure is not some(:no_answer(_, _)) { failure = reason }
-      continue
-    }
-
-    if payments.find_where(payment => payment.id == share.payment) is some(at) {
-      payments[at].refunds.push(refund)
-    }
-  }
-
-  failure
 }
