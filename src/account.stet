@@ -2,13 +2,15 @@
 import printf
 import ./concern { Concern }
 import ./delivery
+import ./journal { Record }
 import ./loss { Evidence, Loss }
 import ./money { in_pounds }
 import ./records { Id, Method, Payment, RefundStatus }
-import ./refunds { Plan }
-import ./sightings { History, Sighting }
+import ./refunds
+import ./sightings { Sighting }
 
-pub type Outcome = fine | repaid | needs_person(Concern)
+// An order is repaid once its loss is covered, even if something held up part of its extra.
+pub type Outcome = fine | repaid(extra_holdup: Concern?) | needs_person(Concern)
 
 // As much as was found out about an order, so that a person who takes it over needn't start again.
 pub data Findings {
@@ -16,16 +18,18 @@ pub data Findings {
   loss: Loss? = none,
   evidence: Evidence? = none,       // only kept if a person has to rule on it
   payments: List<Payment>? = none,  // none if they couldn't be read
-  plan: Plan? = none,
-  history: History = History {},
-  extra_holdup: Concern? = none,  // why a repaid order hasn't had all of its extra
+  record: Record = Record {},       // what the journal has for the order
 }
 
 pub data Entry { order: Id, outcome: Outcome, findings: Findings }
 
 // Returns what kept the order from getting all that it's due.
 pub fn Entry.holdup(self) -> Concern? {
-  if @outcome is :needs_person(reason) { reason } else { @findings.extra_holdup }
+  match @outcome {
+    :fine => none
+    :repaid(extra_holdup) => extra_holdup
+    :needs_person(reason) => reason
+  }
 }
 
 pub fn render(entries: [Entry]) -> Text {
@@ -40,7 +44,9 @@ pub fn render(entries: [Entry]) -> Text {
 
 fn Entry.lines(self) -> List<Text> {
   var lines: List<Text> = ["{@order}: {@outcome.describe()}"]
-  if @findings.has_ruling and @outcome is :fine | :repaid { lines.push("  on a person's ruling") }
+  if @findings.has_ruling and @outcome is :fine | :repaid(_) {
+    lines.push("  on a person's ruling")
+  }
 
   if @findings.loss is some(lost) and lost.amount > 0 {
     var causes = lost.missing.map(tally => "{tally.missing} x {tally.item}")
@@ -50,7 +56,7 @@ fn Entry.lines(self) -> List<Text> {
 
     lines.push("  lost {in_pounds(lost.amount)}, for {causes.join(", ")}")
 
-    if @findings.plan is some(plan)
+    if @findings.record.plan is some(plan)
         and plan.extra > 0
         and lost.amount <= plan.loss
         and @outcome is not :needs_person(:records_changed) {
@@ -99,7 +105,12 @@ fn evidence_lines(evidence: Evidence) -> List<Text> {
 
 // Returns the refunds that were begun or seen, and that these payments don't list.
 fn Entry.unconfirmed(self, payments: [Payment]) -> List<Sighting> {
-  shares = if @findings.plan is some(plan) { refunds.unlisted(plan.shares, payments) } else { [] }
+  shares = if @findings.record.plan is some(plan) {
+    refunds.unlisted(plan.shares, payments)
+  } else {
+    []
+  }
+
   begun = shares.map(share => Sighting {
     payment: share.payment,
     method: share.method,
@@ -107,13 +118,13 @@ fn Entry.unconfirmed(self, payments: [Payment]) -> List<Sighting> {
     amount: share.amount,
   })
 
-  begun + sightings.beyond(@findings.history.vanished(payments), begun)
+  begun + sightings.beyond(@findings.record.history.vanished(payments), begun)
 }
 
 fn Outcome.describe(self) -> Text {
   match self {
     :fine => "fine"
-    :repaid => "repaid"
+    :repaid(_) => "repaid"
     :needs_person(reason) => "needs a person: {reason.describe()}"
   }
 }
@@ -135,7 +146,7 @@ table destination(method: Method) -> Str {
 }
 
 fn summary(entries: [Entry]) -> Text {
-  repaid = entries.count(entry => entry.outcome is :repaid)
+  repaid = entries.count(entry => entry.outcome is :repaid(_))
   fine = entries.count(entry => entry.outcome is :fine)
   open = entries.count(entry => entry.outcome is :needs_person(_))
   "{entries.size.with_noun("order", "orders")}: {repaid} repaid, {fine} fine, {open} needing a person"

@@ -14,7 +14,7 @@ test "the account has each order, what went back for it, and a summary" {
 
   nothing_paid = Findings { payments: some([]) }
   entries = [
-    Entry { order: "A1", outcome: :repaid, findings },
+    Entry { order: "A1", outcome: :repaid(none), findings },
     Entry { order: "A2", outcome: :fine, findings: nothing_paid },
     Entry { order: "A3", outcome: :needs_person(:overpaid(200, 100)), findings: nothing_paid },
   ]

@@ -3,10 +3,10 @@ import ./account { Entry, Findings, Outcome }
 import ./concern { Concern }
 import ./delivery
 import ./journal { Journal, Record }
-import ./loss { Evidence }
-import ./records { Id, Payment }
+import ./loss { Evidence, Loss }
+import ./records { Id, Payment, Payments }
 import ./refunds { Plan, Share }
-import ./rulings { Rulings, ruling_on }
+import ./rulings { Ruling, Rulings, ruling_on }
 import ./services { Services }
 import ./sightings
 
@@ -29,7 +29,8 @@ pub fn Run.check(self, order: Id, may_repeat: Bool) -> Entry {
   Entry { order, outcome, findings }
 }
 
-// Decides from what the services say now, and sends each missing refund once.
+// Decides from what the services say now, and sends each missing refund once. Each step adds what
+// it learns to `findings`, so that the entry has that even if a later step fails.
 fn Run.make_good(self, order: Id, may_repeat: Bool, edit findings: Findings) -> Outcome {
   // Money only moves if the sources have just agreed or a person has ruled on what's missing, and
   // the payment has room for it.
@@ -140,114 +141,119 @@ fn Run.make_good(self, order: Id, may_repeat: Bool, edit findings: Findings) -> 
   }
 
   ruling = ruling_on(order, @rulings)
-  var record = @log.load(order)
-  findings.plan = record.plan
-  findings.history = record.history
-  reading = @apis.gather(order, needs_both: ruling.missing is not none)
-  var payments = copy reading.payments()
-  findings.payments = payments
-  remember(@log, order, edit record, payments)
-  findings.history = record.history
+  evidence = @read_records(order, ruling, edit findings)
+  lost = find_loss(evidence, ruling, edit findings)
+  payments = evidence.statement.payments
+  match decide(lost, payments, findings.record, @round_up, may_repeat) {
+    :close => if lost.amount == 0 { :fine } else { :repaid(none) }
+    :hold(plan, reason) => held_up(reason, plan, payments)
+    :send(plan, unsent) => @carry_out(order, plan, unsent, payments, edit findings)
+  }
+}
 
-  evidence = match reading {
-    :whole(whole) => whole
+// Reads the journal and asks the services. The refunds that are listed are remembered even if a
+// source gives no answer.
+fn Run.read_records(self, order: Id, ruling: Ruling, edit findings: Findings) -> Evidence {
+  findings.record = @log.load(order)
+  reading = @apis.gather(order, needs_both: ruling.missing is not none)
+  @remember(order, reading.payments(), edit findings)
+  match take reading {
+    :whole(evidence) => evidence
     :statement_only(_, reason) => fail reason
   }
+}
 
+// The entry shows the loss, or else the evidence if a ruling could settle it.
+fn find_loss(evidence: Evidence, ruling: Ruling, edit findings: Findings) -> Loss {
   lost = loss.assess(evidence, ruling) catch reason {
     if reason.calls_for_a_ruling() { findings.evidence = evidence }
     fail reason
   }
 
   findings.loss = lost
+  lost
+}
 
-  forgotten = record.history.vanished(payments)
-  credible = sightings.without_declined(payments, forgotten)
-  :send(plan, unsent) = refunds.next_step(
-    lost.amount, credible, record.plan, lost.overcharge, @round_up,
-  ) else return if lost.amount == 0 { :fine } else { :repaid }
+type Decision = close | hold(Plan, Concern) | send(Plan, unsent: List<Share>)
+
+// The records say which shares are due, and the journal says whether they're safe to send yet.
+fn decide(
+  lost: Loss,
+  payments: Payments,
+  record: Record,
+  round_up: Bool,
+  may_repeat: Bool,
+) -> Decision {
+  vanished = record.history.vanished(payments)
+  credible = sightings.without_declined(payments, vanished)
+  step = refunds.next_step(lost.amount, credible, record.plan, lost.overcharge, round_up)
+  :send(plan, unsent) = step else return :close
 
   // Money that the service no longer lists may still have reached the customer.
-  if not forgotten.is_empty() {
-    return held_up(:refund_vanished, plan, payments, edit findings)
-  }
+  if not vanished.is_empty() { return :hold(plan, :refund_vanished) }
 
   if record.plan is not none {
     if not unsent.all(share => record.outstanding.has(share)) {
-      return held_up(:refund_vanished, plan, payments, edit findings)
+      return :hold(plan, :refund_vanished)
     }
 
     // An earlier attempt that isn't listed yet may still be on its way.
-    if not may_repeat {
-      return held_up(:refund_unconfirmed, plan, payments, edit findings)
-    }
+    if not may_repeat { return :hold(plan, :refund_unconfirmed) }
   }
+
+  :send(plan, unsent)
+}
+
+// Saves the plan, sends its unsent shares, and goes by the replies.
+fn Run.carry_out(
+  self,
+  order: Id,
+  plan: Plan,
+  unsent: [Share],
+  take payments: List<Payment>,
+  edit findings: Findings,
+) -> Outcome {
+  proved require are_for_different_payments(unsent)
 
   // This saves even a plan that was just loaded, since an earlier save may not have been synced.
-  record = Record { ..record, plan, outstanding: unsent }
-  @log.save(order, record)
-  findings.plan = plan
+  @save(order, Record { ..findings.record, plan, outstanding: unsent }, edit findings)
   failure = send_shares(@apis, order, unsent, edit payments)
-  findings.payments = payments
-  remember(@log, order, edit record, payments)
-  if failure is some(reason) { return held_up(reason, plan, payments, edit findings) }
+  @remember(order, payments, edit findings)
+  if failure is some(reason) { return held_up(reason, plan, payments) }
 
-  match refunds.next_step(lost.amount, payments, plan, lost.overcharge) {
-    :settled => :repaid
-    :send(_, _) => panic("every share has had an answer")
-  }
+  refunds.confirm_repaid(plan, payments)
+  :repaid(none)
 }
 
 // A share that didn't go leaves the order to a person, unless all that's missing is extra.
-fn held_up(reason: Concern, plan: Plan, payments: [Payment], edit findings: Findings) -> Outcome {
+fn held_up(reason: Concern, plan: Plan, payments: [Payment]) -> Outcome {
   if plan.extra == 0 or not refunds.covers(payments, plan.loss) { fail reason }
-
-  findings.extra_holdup = reason
-  :repaid
-}
-
-spec fn is_agreed_or_ruled(order: Id, evidence: Evidence, ruled: Rulings) -> Bool {
-  delivery.is_agreed(evidence.statement.lines, evidence.sources)
-    or (ruled.get(order) is some(ruling) and ruling.missing is not none)
-}
-
-// No refund to this payment has been requested so far.
-spec fn is_untried(payment: Id) -> Bool {
-  (every Services.refund(_, _, sent) returned _ { sent.payment != payment })
-    and every Services.refund(_, _, sent) failed _ { sent.payment != payment }
-}
-
-// What the payment service's replies so far have said is done.
-spec fn done_by_reply() -> Int {
-  Services.refund.calls.sum(call => if call.result is some(refund) and refund.status is :done {
-    refund.amount
-  } else {
-    0
-  })
+  :repaid(reason)
 }
 
 // Saves the refunds that these payments list, so that none is paid again if the service stops
 // listing it. If that fails, so does the order, since a later round wouldn't know of them.
-fn remember(log: Journal, order: Id, edit record: Record, payments: [Payment]) {
+fn Run.remember(self, order: Id, payments: [Payment], edit findings: Findings) {
+  findings.payments = payments
   updated = Record {
-    ..record,
-    outstanding: refunds.unlisted(record.outstanding, payments),
-    history: record.history.updated(payments),
+    ..findings.record,
+    outstanding: refunds.unlisted(findings.record.outstanding, payments),
+    history: findings.record.history.updated(payments),
   }
 
-  if updated == record { return }
+  if updated != findings.record { @save(order, updated, edit findings) }
+}
 
-  record = updated
-  log.save(order, record)
+// The findings only take on a record once the journal has it.
+fn Run.save(self, order: Id, take record: Record, edit findings: Findings) {
+  @log.save(order, record)
+  findings.record = record
 }
 
 // Adds each refund that the service answers with to its payment. One that fails doesn't hold up the
 // rest, and the failure is returned.
 fn send_shares(apis: Services, order: Id, shares: [Share], edit payments: [Payment]) -> Concern? {
-  proved require every i in 0..shares.size {
-    every j in 0..i { shares[i].payment != shares[j].payment }
-  }
-
+  proved require are_for_different_payments(shares)
   claim before Services.refund(_, _, share) { is_untried(share.payment) }
   claim payments.sum(payment => refunds.completed(payment))
     <= (old payments).sum(payment => refunds.completed(payment)) + done_by_reply()
@@ -273,4 +279,32 @@ fn send_shares(apis: Services, order: Id, shares: [Share], edit payments: [Payme
   }
 
   failure
+}
+
+// ## Terms for claims
+
+spec fn is_agreed_or_ruled(order: Id, evidence: Evidence, ruled: Rulings) -> Bool {
+  delivery.is_agreed(evidence.statement.lines, evidence.sources)
+    or (ruled.get(order) is some(ruling) and ruling.missing is not none)
+}
+
+spec fn are_for_different_payments(shares: [Share]) -> Bool {
+  every i in 0..shares.size {
+    every j in 0..i { shares[i].payment != shares[j].payment }
+  }
+}
+
+// No refund to this payment has been requested so far.
+spec fn is_untried(payment: Id) -> Bool {
+  (every Services.refund(_, _, sent) returned _ { sent.payment != payment })
+    and every Services.refund(_, _, sent) failed _ { sent.payment != payment }
+}
+
+// What the payment service's replies so far have said is done.
+spec fn done_by_reply() -> Int {
+  Services.refund.calls.sum(call => if call.result is some(refund) and refund.status is :done {
+    refund.amount
+  } else {
+    0
+  })
 }

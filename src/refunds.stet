@@ -152,12 +152,7 @@ pub fn next_step(
     succeeds and result is :send(plan, unsent) and unsent == plan.shares
   }
 
-  for payment in payments {
-    if ours_done_or_pending(payment) + others_done_or_pending(payment) > payment.amount {
-      fail Concern.over_refunded(payment.id)
-    }
-  }
-
+  refuse_over_refunded(payments)
   is_covered = covers(payments, loss)
   if earlier is some(begun) {
     has_changed =
@@ -174,6 +169,32 @@ pub fn next_step(
     _ if is_covered => :settled
     some(_) => fail what_holds_up(payments)
     none => fail Concern.records_changed
+  }
+}
+
+// `payments` have the service's reply for each of the plan's shares. Fails with a Concern unless
+// those leave the order repaid.
+pub fn confirm_repaid(plan: Plan, payments: [Payment]) {
+  claim if succeeds { payments.sum(payment => completed(payment)) >= plan.loss }
+
+  refuse_over_refunded(payments)
+  if covers(payments, plan.loss) { return }
+
+  for share in plan.shares {
+    answered = payments.first_where(payment => payment.id == share.payment)
+    if answered.map(payment => ours_in_any_status(payment)) != Int(share.amount) {
+      fail Concern.records_changed
+    }
+  }
+
+  fail what_holds_up(payments)
+}
+
+fn refuse_over_refunded(payments: [Payment]) {
+  for payment in payments {
+    if ours_done_or_pending(payment) + others_done_or_pending(payment) > payment.amount {
+      fail Concern.over_refunded(payment.id)
+    }
   }
 }
 
@@ -194,6 +215,10 @@ fn fitting_plan(
   earlier: Plan?,
   overcharge: Overcharge?,
 ) -> (Plan, List<Share>)? {
+  claim if result is some((_, unsent)) and not unsent.is_empty() {
+    payments.sum(payment => from_others(payment)) < loss + extra
+  }
+
   due = try with_extra(loss, extra, payments)
   amounts = divide(due, payments, overcharge)
   var shares = List<Share>(), unsent = List<Share>()
