@@ -50,35 +50,54 @@ pub fn Services.gather(self, order: Id, needs_both: Bool) -> Reading {
     any Services.statement(_, _) returned statement { statement.payments == result.payments() }
   }
 
-  (counts, statement) = tasks.all(() => @item_counts(order, needs_both), () => @statement(order))
-  match counts {
+  (answer, statement) = tasks.all(() => @ask_sources(order, needs_both), () => @statement(order))
+  match answer {
     :answered(sources) => :whole(Evidence { sources, statement })
     :unanswered(reason) => :statement_only(statement, reason)
   }
 }
 
-type ItemCounts = answered(Sources) | unanswered(Concern)
+type SourcesAnswer = answered(Sources) | unanswered(Concern)
 
 // Returns its failure, which would otherwise cancel the call to the payment service.
-fn Services.item_counts(self, order: Id, needs_both: Bool) -> ItemCounts {
-  answers = tasks.all(
-    () => ask_source<Ticket>(:restaurant, @restaurant, "/tickets/{order}", needs_both),
-    () => ask_source<Trip>(:courier, @courier, "/trips/{order}", needs_both),
-  ) catch reason {
-    if reason is :unknown_order(service) { return :answered(:no_record(service)) }
-    return :unanswered(reason)
-  }
-
-  match answers {
-    (some(ticket), some(trip)) => :answered(:both(ticket, trip))
-    (none, _) => :answered(:no_record(:restaurant))
-    (_, none) => :answered(:no_record(:courier))
+fn Services.ask_sources(self, order: Id, needs_both: Bool) -> SourcesAnswer {
+  :answered(@ticket_and_trip(order, needs_both)) catch reason {
+    if reason is :unknown_order(source) {
+      :answered(:no_record(source))
+    } else {
+      :unanswered(reason)
+    }
   }
 }
 
-fn ask_source<T: Json + Owned>(service: Service, api: web.Client, path: Url, may_lack: Bool) -> T? {
-  some(read_record<T>(service, look_up(api, path))) catch reason {
-    if reason is :unknown_order(_) and may_lack { none } else { fail reason }
+fn Services.ticket_and_trip(self, order: Id, needs_both: Bool) -> Sources {
+  (ticket, trip) = tasks.all(
+    () => look_up_or_defer<Ticket>(:restaurant, @restaurant, "/tickets/{order}", needs_both),
+    () => look_up_or_defer<Trip>(:courier, @courier, "/trips/{order}", needs_both),
+  )
+
+  :both(ticket.or_fail(), trip.or_fail())
+}
+
+type Deferred<T> = found(T) | failed(Concern)
+
+// One source's failure cancels the call to the other. So if the caller `needs_both` to answer, the
+// failure for having no record is put off until they have.
+fn look_up_or_defer<T: Json + Owned>(
+  source: Service,
+  api: web.Client,
+  path: Url,
+  needs_both: Bool,
+) -> Deferred<T> {
+  :found(look_up<T>(source, api, path)) catch reason {
+    if needs_both and reason is :unknown_order(_) { :failed(reason) } else { fail reason }
+  }
+}
+
+fn Deferred.or_fail(take self) -> T {
+  match take self {
+    :found(record) => record
+    :failed(reason) => fail reason
   }
 }
 
@@ -88,7 +107,7 @@ fn Services.statement(self, order: Id) -> Statement {
     last web.Client.send(_, _, _) returned reply and not is_from_cache(reply)
   }
 
-  var statement = read_record<Statement>(:payment, look_up_fresh(@payment, "/orders/{order}"))
+  var statement = look_up<Statement>(:payment, @payment, "/orders/{order}")
 
   // A service that takes "a1" for "A1" would otherwise let one order be refunded under each name.
   if statement.order != order { fail Concern.unknown_order(:payment) }
@@ -126,32 +145,31 @@ pub fn Services.refund(self, order: Id, share: Share) -> Refund {
     effect: :once,
   }
 
-  refund = read_reply<Refund>(:payment, @payment.send("/orders/{order}/refunds", call))
+  refund = parse_reply<Refund>(:payment, @payment.send("/orders/{order}/refunds", call))
   Refund { ..refund, key }
 }
 
-fn look_up(api: web.Client, path: Url) -> web.SendResult {
-  api.send(path, web.Request { headers: [("cache-control", "no-cache")] })
-}
-
-// A cache may ignore `no-cache`, and leave out a refund that has gone. So its answer is asked for
-// again, as one with a 503 is, and then counts as none.
-fn look_up_fresh(payment: web.Client, path: Url) -> web.SendResult {
+// Gets one service's record of an order. Fails with `unknown_order` if it has none.
+fn look_up<T: Json + Owned>(service: Service, api: web.Client, path: Url) -> T {
   var retries = backoff.Backoff.new(max_attempts: tries_per_lookup)
   loop {
-    reply = look_up(payment, path)
-    if not is_from_cache(reply) { return reply }
-    if not retries.wait() { fail Concern.no_answer(:payment, "it came from a cache") }
+    reply = api.send(path, web.Request { headers: [("cache-control", "no-cache")] })
+
+    // A cache may ignore `no-cache`, and leave out a refund that has gone. So its statement is
+    // asked for again, as after a 503, and then counts as no answer.
+    if service is :payment and is_from_cache(reply) {
+      if retries.wait() { continue }
+      fail Concern.no_answer(service, "it came from a cache")
+    }
+
+    // A 404 is no evidence that nothing arrived, since a wrong address gets one for every order.
+    if reply.status() == 404 { fail Concern.unknown_order(service) }
+    return parse_reply<T>(service, reply)
   }
 }
 
-fn read_record<T: Json + Owned>(service: Service, reply: web.SendResult) -> T {
-  // A 404 is no evidence that nothing arrived, since a wrong address gets one for every order.
-  if reply.status() == 404 { fail Concern.unknown_order(service) }
-  read_reply<T>(service, reply)
-}
-
-fn read_reply<T: Json + Owned>(service: Service, reply: web.SendResult) -> T {
+// Fails with `no_answer` if it's worth asking again later, and otherwise with `refused`.
+fn parse_reply<T: Json + Owned>(service: Service, reply: web.SendResult) -> T {
   if is_timeout(reply) and Unresponsive.add(service) {
     Log.line("makegood: the {service.name} service isn't responding")
   }
