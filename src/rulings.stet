@@ -1,5 +1,5 @@
 // Reads the file in which a person states the facts that an order's records leave open.
-import ./order_list
+import ./input_lines
 import ./records { Id }
 
 pub type Count = Int where 1 <= it <= 1_000_000
@@ -40,11 +40,9 @@ type Fact = everything | nothing | item(Text, Count) | overcharged(Id)
 pub fn parse(text: Str, orders: [Id]) -> Rulings {
   listed = Set.of(orders)
   var rulings = Rulings()
-  for index, line in order_list.split_lines(text) {
-    if line.trim().is_empty() or order_list.has_comment_mark(line.trim_start()) { continue }
-
-    number = index + 1
-    (order, fact) = parse_line(line.trim()) else fail BadLine { number, mistake: :malformed }
+  for line in input_lines.content_of(text) {
+    number = line.number
+    (order, fact) = parse_line(line.text) else fail BadLine { number, mistake: :malformed }
     if not listed.has(order) { fail BadLine { number, mistake: :unlisted } }
 
     edit ruling = rulings.get_or_insert(order, Ruling {})
