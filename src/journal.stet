@@ -16,10 +16,19 @@ pub data Record {
   history: History = History {},
 } where plan is not none or outstanding.is_empty()
 
-// Fails with `busy` if another run has it open.
+pub data InUse {}
+
+pub InUse is Shown {
+  fn text(self) -> LogLine { "another run has the journal" }
+}
+
 pub fn open(folder: Path) -> Journal {
-  io.make_folders(folder)
-  Journal { folder, lock: io.lock("{folder}/", 0s) }
+  {
+    io.make_folders(folder)
+    Journal { folder, lock: io.lock("{folder}/", 0s) }
+  } catch io.Error { reason: :busy, .. } {
+    fail InUse {}
+  }
 }
 
 pub fn Journal.load(self, order: Id) -> Record {

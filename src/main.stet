@@ -3,11 +3,11 @@
 // Settles a list of orders that an outage may have disrupted, and prints an account of them.
 import cli
 import io
-import system
 import ./account
 import ./checks
 import ./journal
 import ./order_list
+import ./records { Id }
 import ./rulings
 import ./services
 import ./settle
@@ -53,44 +53,27 @@ const account_lost: u8 = 3
 fn main() -> u8 {
   started = Clock.monotonic()
   options = cli.read<Options>("makegood", reject_repeats: true) catch e { return cli.report(e) }
-  list = io.read_text(options.orders.path()) catch e {
-    return io.report(could_not_start, "makegood: {e}")
-  }
-
-  orders = order_list.parse(list) catch bad {
-    return io.report(could_not_start, "makegood: {system.unquoted_line(bad.describe())}")
-  }
-
-  stated = if options.rulings is some(file) {
-    io.read_text(file.path()) catch e { return io.report(could_not_start, "makegood: {e}") }
-  } else {
-    ""
-  }
-
-  ruled = rulings.parse(stated, orders) catch bad {
-    return io.report(could_not_start, "makegood: {system.unquoted_line(bad.describe())}")
-  }
-
-  apis = services.from_env() catch e { return io.report(could_not_start, "makegood: {e}") }
-  log = journal.open(options.journal.path()) catch e {
-    if e.reason is :busy {
-      return io.report(could_not_start, "makegood: another run has the journal")
-    }
-
-    return io.report(could_not_start, "makegood: {e}")
-  }
-
+  (orders, run) = start_up(options) catch e { return io.report(could_not_start, "makegood: {e}") }
   pace = settle.Pace {
     jobs: options.jobs,
     wait: options.wait,
     deadline: started + options.time_limit,
   }
 
-  run = checks.Run { apis, log, rulings: ruled, round_up: options.round_up }
   entries = settle.settle_all(run, orders, pace)
   io.write_stdout(account.render(entries)) catch e {
     return io.report(account_lost, "makegood: can't print the account, so run this again: {e}")
   }
 
   if entries.any(entry => entry.outcome is :needs_person(_)) { person_needed } else { all_settled }
+}
+
+// Fails at the first thing that's wrong, before any service is called.
+fn start_up(options: Options) -> (List<Id>, checks.Run) {
+  orders = order_list.parse(io.read_text(options.orders.path()))
+  stated = if options.rulings is some(file) { io.read_text(file.path()) } else { "" }
+  ruled = rulings.parse(stated, orders)
+  apis = services.from_env()
+  log = journal.open(options.journal.path())
+  (orders, checks.Run { apis, log, rulings: ruled, round_up: options.round_up })
 }

@@ -4,14 +4,15 @@ import ./records { Id }
 
 pub data BadLine { number: Int, begins_with_hash: Bool }
 
-pub fn BadLine.describe(self) -> Text {
-  advice = if @begins_with_hash {
-    ": leave out the #, or put a space after it for a comment"
-  } else {
-    ""
-  }
+pub BadLine is Shown {
+  fn text(self) -> LogLine {
+    var message: LogLine = "line {@number} of the list isn't an order's id"
+    if @begins_with_hash {
+      message.add(": leave out the #, or put a space after it for a comment")
+    }
 
-  "line {@number} of the list isn't an order's id{advice}"
+    message
+  }
 }
 
 // Each line has one id, or is blank, or is a comment. An order that's listed twice counts once, so

@@ -23,7 +23,7 @@ pub fn ruling_on(order: Id, rulings: Rulings) -> Ruling {
   rulings.get(order) else Ruling {}
 }
 
-pub table Mistake | message: Str {
+pub table Mistake | message: LogLine {
   malformed       | "isn't a ruling"
   unlisted        | "is for an order that isn't in the list"
   clash           | "clashes with an earlier line"
@@ -31,7 +31,9 @@ pub table Mistake | message: Str {
 
 pub data BadLine { number: Int, mistake: Mistake }
 
-pub fn BadLine.describe(self) -> Text { "line {@number} of the rulings {@mistake.message}" }
+pub BadLine is Shown {
+  fn text(self) -> LogLine { "line {@number} of the rulings {@mistake.message}" }
+}
 
 // What one line says about its order.
 type Fact = everything | nothing | item(Text, Count) | overcharged(Id)
