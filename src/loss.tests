@@ -1,6 +1,6 @@
 import big { Integer }
-import ./records { Discount, Line }
-import ./samples { Order, dinner, paid_by }
+import ./records { Discount }
+import ./samples { Dish, Order, dinner, dish_names, order_of, paid_by, two_discounts }
 
 // `lines` are what a person has ruled, without the order's id.
 fn loss_on(order: Order, lines: [Str] = []) -> Loss {
@@ -52,38 +52,23 @@ test "a loss above the largest amount needs a person" {
   expect loss_on(order) fails Concern.bill_too_large
 }
 
-data Dish { price: u16, arrived: u8, missing: u8 }
-
 // This compares the customer's position with the price that they were promised at checkout.
 test "nobody ends up paying more for what arrived than its discounted price" (
-  dishes: List<Dish>,
+  drawn: List<Dish>,
   percents_off: [u8; 2],
 ) {
-  var order = dinner(0, 0, [])
-  order.statement.lines.clear()
-  var menu_total = 0, menu_arrived = 0
-  for index, dish in dishes {
-    item = "dish {index}"
-    quantity = Int(dish.arrived % 4) + Int(dish.missing % 4)
-    order.statement.lines.push(Line { item, quantity, unit_price: dish.price })
-    order.ticket.handed_over[item] = quantity
-    order.trip.picked_up[item] = quantity
-    order.trip.delivered[item] = dish.arrived % 4
-    menu_total += quantity * dish.price
-    menu_arrived += Int(dish.arrived % 4) * dish.price
-  }
+  dishes = drawn.map(dish => Dish { ..dish, arrived: dish.arrived % 4, missing: dish.missing % 4 })
+  menu_total = dishes.sum(dish => (Int(dish.arrived) + dish.missing) * dish.price)
+  menu_arrived = dishes.sum(dish => Int(dish.arrived) * dish.price)
 
-  var paid = menu_total
-  order.statement.discounts.clear()
+  var paid = menu_total, discounts = List<Discount>()
   for percent in percents_off {
     amount = paid * Int(percent % 101) / 100
-    order.statement.discounts.push(Discount { code: "OFF", amount, items: none })
+    discounts.push(Discount { code: "OFF", amount, items: none })
     paid -= amount
   }
 
-  order.statement.delivery_fee = 0
-  order.statement.payments = [paid_by(:card, paid)]
-
+  order = order_of(dishes, discounts, delivery_fee: 0)
   if order.statement.lines.all(line => line.quantity == 0) {
     expect loss_on(order) fails Concern.empty_bill
     return
@@ -215,36 +200,6 @@ test "a ruling on an overcharge doesn't make up for a bad bill" {
 }
 
 // ## Rounding, when a later discount is on some items
-
-fn dish_names(positions: [Int]) -> List<Text> { positions.map(at => "dish {at}") }
-
-// An order of these dishes, with a fee of 47 piasters, that was paid in full.
-fn order_of(dishes: [Dish], discounts: [Discount]) -> Order {
-  var order = dinner(0, 0, []), bill = 47
-  order.statement.lines.clear()
-  for at, dish in dishes {
-    item = "dish {at}"
-    quantity = Int(dish.arrived) + dish.missing
-    order.statement.lines.push(Line { item, quantity, unit_price: dish.price })
-    order.ticket.handed_over[item] = quantity
-    order.trip.picked_up[item] = quantity
-    order.trip.delivered[item] = dish.arrived
-    bill += quantity * dish.price
-  }
-
-  order.statement.discounts = discounts
-  order.statement.delivery_fee = 47
-  order.statement.payments = [paid_by(:card, bill - discounts.sum(discount => discount.amount))]
-  order
-}
-
-// Takes `first` off the whole order, and then `second` off the dishes at these positions.
-fn two_discounts(first: Piasters, second: Piasters, positions: [Int]) -> List<Discount> {
-  [
-    Discount { code: "ALL", amount: first, items: none },
-    Discount { code: "SOME", amount: second, items: dish_names(positions) },
-  ]
-}
 
 test "the loss can be part of a piaster below the exact one" {
   dishes = [

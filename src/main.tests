@@ -7,8 +7,8 @@ import server/scenarios {
 }
 import ./fakes { FakeServices }
 import ./concern { Service }
-import ./records { Discount, Line, Payment, Refund, RefundStatus }
-import ./samples { Order, dinner, paid_by }
+import ./records { Payment, Refund, RefundStatus }
+import ./samples { Dish, Order, dinner, order_of, paid_by, two_discounts }
 
 with scenarios
 with Peers = FakeServices {}
@@ -397,15 +397,7 @@ test "every repeat follows a check that was made a whole --wait after the last a
 
     // The second run finds an attempt in the journal, so it waits before its first as well.
     expect payment_calls(since) == "GET POST GET POST GET POST GET GET GET POST GET POST GET"
-    var checked_at = 0, attempted_at: Int? = none
-    for call in since.outgoing_calls("").filter(call => call.peer == "payment") {
-      if call.text.starts_with("GET") {
-        checked_at = call.at
-      } else {
-        if attempted_at is some(earlier) { expect checked_at - earlier >= pause.ms() }
-        attempted_at = call.at
-      }
-    }
+    expect_repeats_were_checked(since, "A1", pause)
   })
 }
 
@@ -417,15 +409,13 @@ test "an uncertain refund isn't repeated once the sources disagree, or someone e
     process = start_command(command)
     wait(10s)
 
-    var changed = card_dinner()
     is_paid_by_hand = each(true, false)
     if is_paid_by_hand {
-      changed.statement.payments[0].refunds.push(Refund { key: none, amount: 4000, status: :done })
+      refund_card_by_hand(4000)
     } else {
-      changed.trip.delivered["feteer"] = 1
+      Peers.orders["A1"].trip.delivered["feteer"] = 1
     }
 
-    Peers.add("A1", changed)
     expect process.wait_for_exit(10m) == if is_paid_by_hand { 0 } else { 1 }
     expect since.outgoing_calls("POST").size == 1
   })
@@ -482,10 +472,8 @@ test "a refund that's pending is checked again, and the order is repaid once it'
     process = start_command(command)
     wait(1m)
 
-    var finished = card_dinner()
     refund = Refund { key: "makegood:A1:card-1", amount: 4000, status: :done }
-    finished.statement.payments[0].refunds.push(refund)
-    Peers.add("A1", finished)
+    Peers.add("A1", card_dinner_with(refund))
     expect process.wait_for_exit(10m) == 0 and payment_calls(since) == "GET POST GET GET"
   })
 }
@@ -613,11 +601,7 @@ test "whichever statements come from a cache, refunds only follow a fresh one" (
 
 // ## Refunds that the service stops listing
 
-fn card_dinner_with(refund: Refund) -> Order {
-  var order = card_dinner()
-  order.statement.payments[0].refunds.push(refund)
-  order
-}
+fn card_dinner_with(refund: Refund) -> Order { card_dinner().with_refund(refund) }
 
 test "a refund by hand isn't paid again when the service falls behind during a run" {
   Peers.add("A1", card_dinner_with(Refund { key: none, amount: 4000, status: :pending }))
@@ -670,9 +654,7 @@ test "a refund that was listed while another service was down isn't repeated" {
 
 test "two refunds that look the same are both remembered" {
   refund = Refund { key: none, amount: 2000, status: :done }
-  var twice = card_dinner_with(refund)
-  twice.statement.payments[0].refunds.push(refund)
-  Peers.add("A1", twice)
+  Peers.add("A1", card_dinner_with(refund).with_refund(refund))
   with_list("A1\n", () => {
     expect run_command(command).exit_code == 0
 
@@ -764,15 +746,15 @@ test "a repaid order needs a person while a refund by hand that it counted is de
     expect Peers.orders["A1"].statement.payments[0].refunds == [desk, ours]
 
     since = checkpoint()
-    Peers.orders["A1"].statement.payments[0].refunds = [ours, Refund { ..desk, status: :declined }]
+    Peers.add("A1", card_dinner_with(ours).with_refund(Refund { ..desk, status: :declined }))
     second = run_command(command)
     expect second.exit_code == 1 and entry_in(second) == entry + declined + unconfirmed
 
-    Peers.orders["A1"].statement.payments[0].refunds = [ours]
+    Peers.add("A1", card_dinner_with(ours))
     third = run_command(command)
     expect third.exit_code == 1 and entry_in(third) == entry + unconfirmed
 
-    Peers.orders["A1"].statement.payments[0].refunds = [ours, desk]
+    Peers.add("A1", card_dinner_with(ours).with_refund(desk))
     expect run_command(command).stdout.starts_with("A1: repaid\n")
     expect since.outgoing_calls("POST").is_empty()
   })
@@ -786,9 +768,8 @@ test "a pending second try doesn't stand in for a done refund that's listed as d
     expect run_command(command).exit_code == 1
 
     set_peer("courier", :ok)
-    var retried = card_dinner_with(Refund { ..refund, status: :declined })
-    retried.statement.payments[0].refunds.push(Refund { ..refund, status: :pending })
-    Peers.add("A1", retried)
+    declined = card_dinner_with(Refund { ..refund, status: :declined })
+    Peers.add("A1", declined.with_refund(Refund { ..refund, status: :pending }))
     account = run_command(command).stdout
     expect Peers.returned("A1") == [0] and account.starts_with(vanished)
     expect total_mentioned(account) == 4000
@@ -896,7 +877,7 @@ data HandRefund { is_whole: Bool, status: RefundStatus }
 type Shifts = List<Shift> where it.size <= 5
 
 // A refund that was really made, whether or not the service lists it.
-data Made { payment_index: Int, refund: Refund, was_shown: Bool }
+data Made { payment: Text, refund: Refund, was_shown: Bool }
 
 fn total_back(ledger: [Made]) -> Int {
   ledger.filter(made => made.refund.status is not :declined).sum(made => made.refund.amount)
@@ -912,7 +893,7 @@ fn work(shift: Shift, edit ledger: List<Made>) -> Text {
       Refund { key: "desk:{ledger.size}", amount: min(owed, 500), status: hand.status }
     }
 
-    ledger.push(Made { payment_index: 0, refund, was_shown: false })
+    ledger.push(Made { payment: "card-1", refund, was_shown: false })
   }
 
   var order = short_dinner()
@@ -920,7 +901,7 @@ fn work(shift: Shift, edit ledger: List<Made>) -> Text {
     // No program could notice a refund being swapped for a new one that's exactly the same.
     has_new_twin = ledger.any(other => not other.was_shown and other.refund == made.refund)
     if not (made.was_shown and shift.forgotten[at % 4]) or has_new_twin {
-      order.statement.payments[made.payment_index].refunds.push(made.refund)
+      order = order.with_refund(made.refund, to: made.payment)
     }
   }
 
@@ -932,9 +913,9 @@ fn work(shift: Shift, edit ledger: List<Made>) -> Text {
   }
 
   account = run_command(command).stdout
-  for payment_index, payment in Peers.orders["A1"].statement.payments {
-    for refund in payment.refunds[order.statement.payments[payment_index].refunds.size..] {
-      ledger.push(Made { payment_index, refund, was_shown: true })
+  for at, payment in Peers.orders["A1"].statement.payments {
+    for refund in payment.refunds[order.statement.payments[at].refunds.size..] {
+      ledger.push(Made { payment: payment.id, refund, was_shown: true })
     }
   }
 
@@ -983,14 +964,13 @@ test "a refund that was seen done isn't paid again, whatever statuses follow" (
     for statuses in listings {
       var order = card_dinner(), gone = 0, is_any_reversed = false
       for at, status in statuses {
-        refund = Refund { key: keys[at].key, amount: amounts[at], status }
-        order.statement.payments[0].refunds.push(refund)
+        order = order.with_refund(Refund { key: keys[at].key, amount: amounts[at], status })
         if status is :done { was_done[at] = true }
         if was_done[at] or status is :pending { gone += amounts[at] }
         if was_done[at] and status is :declined { is_any_reversed = true }
       }
 
-      order.statement.payments[0].refunds.extend(ours)
+      for refund in ours { order = order.with_refund(refund) }
       Peers.add("A1", order)
       run = run_command(command)
       sent = copy Peers.orders["A1"].statement.payments[0].refunds[2 + ours.size..]
@@ -1093,8 +1073,8 @@ test "the evidence comes before the refunds, with items by name and payments by 
   var order = disputed_dinner()
   order.trip.delivered["koshari"] = 1
   order.statement.payments = [paid_by(:voucher, 2700), paid_by(:cash, 800), paid_by(:card, 10_000)]
-  order.statement.payments[2].refunds.push(Refund { key: none, amount: 500, status: :done })
   Peers.add("A1", order)
+  refund_card_by_hand(500)
   with_list("A1\n", () => {
     expect entry_in(run_command(command)) == """
       A1: needs a person: the sources disagree about feteer: 1 ordered, 1 handed over, 0 picked up, 0 delivered
@@ -1351,13 +1331,9 @@ test "a ruling that moves an overcharge after refunds began counts as changed re
 }
 
 test "a discount that was left out of the charge goes back in the same refund as the food" {
-  var order = dinner(2, 0, [paid_by(:card, 13_800), paid_by(:voucher, 2700)])
+  Peers.add("A1", dinner(2, 0, [paid_by(:card, 13_800), paid_by(:voucher, 2700)]))
   (by_hand, to_card) = each((0, 6200), (3000, 3200))
-  if by_hand > 0 {
-    order.statement.payments[0].refunds.push(Refund { key: none, amount: by_hand, status: :done })
-  }
-
-  Peers.add("A1", order)
+  if by_hand > 0 { refund_card_by_hand(by_hand) }
   with_list("A1\n", () => {
     since = checkpoint()
     expect run_with("A1 overcharged voucher-1").stdout.starts_with(
@@ -1389,7 +1365,7 @@ test "an order whose discount was dropped goes to a person, and is repaid once i
   })
 }
 
-test "so does one whose payment was dropped, unless all or nothing arrived, or cash was paid" {
+test "a dropped payment needs a person, unless all or nothing arrived, or cash was paid" {
   voucher = paid_by(:voucher, 2700)
   (order, heading, back) = each(
     (dinner(2, 0, [voucher]), "needs a person: 27.00 EGP was paid for a bill of 135.00 EGP", 0),
@@ -1574,9 +1550,7 @@ fn odd_readme_dinner() -> Order {
 }
 
 fn refund_card_by_hand(amount: Int) {
-  var order = copy Peers.orders["A1"]
-  order.statement.payments[0].refunds.push(Refund { key: none, amount, status: :done })
-  Peers.add("A1", order)
+  Peers.add("A1", Peers.orders["A1"].with_refund(Refund { key: none, amount, status: :done }))
 }
 
 const rounded_entry = """
@@ -1625,10 +1599,8 @@ test "a rounded order that's cut short is finished by a run without the option" 
 }
 
 test "an order that was begun in a journal from before --round-up keeps its amounts" {
-  var order = odd_readme_dinner()
   refund = Refund { key: "makegood:A1:card-1", amount: 3467, status: :done }
-  order.statement.payments[0].refunds.push(refund)
-  Peers.add("A1", order)
+  Peers.add("A1", odd_readme_dinner().with_refund(refund))
   with_list("A1\n", () => {
     card = `{"payment": "card-1", "method": "card", "amount": 3467}`
     voucher = `{"payment": "voucher-1", "method": "voucher", "amount": 867}`
@@ -1883,15 +1855,14 @@ test "two people can start at once, with and without the option" {
 fn recharged_dinner() -> Order {
   var order = readme_dinner()
   order.statement.payments.push(Payment { ..paid_by(:card, 13_500), id: "card-2" })
-  order.statement.payments[0].refunds.push(Refund { key: "desk-1", amount: 1000, status: :pending })
-  order
+  order.with_refund(Refund { key: "desk-1", amount: 1000, status: :pending })
 }
 
 fn move_hand_refund_to_voucher() {
   var order = copy Peers.orders["A1"]
   order.statement.payments[0].refunds[0].status = :declined
-  order.statement.payments[1].refunds.push(Refund { key: "desk-2", amount: 1000, status: :done })
-  Peers.add("A1", order)
+  moved = Refund { key: "desk-2", amount: 1000, status: :done }
+  Peers.add("A1", order.with_refund(moved, to: "voucher-1"))
 }
 
 test "a refund by hand that moves to another payment isn't taken for a ruling that moved" {
@@ -2074,12 +2045,11 @@ test "when the services hang together, each one that a check fails for is named 
 
 // ## The time limit
 
-// Adds the orders from A1 up, which each owe 32 pounds to a card and 8 to a voucher, and lists
-// them.
+// Adds copies of README.md's order, from A1 up, and returns their list.
 fn add_orders(count: Int) -> Text {
   var list = ""
   for number in 1..=count {
-    Peers.add("A{number}", dinner(2, 0, [paid_by(:card, 10_800), paid_by(:voucher, 2700)]))
+    Peers.add("A{number}", readme_dinner())
     list.add("A{number}\n")
   }
 
@@ -2207,7 +2177,7 @@ test "the time limit is 15 minutes by default" {
 
 fn add_evening() {
   Peers.add("A1", short_dinner())
-  Peers.add("A2", dinner(0, 0, [paid_by(:card, 13_500)]))
+  Peers.add("A2", undelivered_dinner())
   var disputed = card_dinner()
   disputed.trip.picked_up["feteer"] = 1
   Peers.add("A3", disputed)
@@ -2309,14 +2279,14 @@ test "wherever the time limit falls, no refund is repeated early, and the accoun
 }
 
 // Each repeat of a refund followed a check that was made a whole wait after its last attempt.
-fn expect_repeats_were_checked(since: Checkpoint, order: Str) {
+fn expect_repeats_were_checked(since: Checkpoint, order: Str, pause: Duration = 45s) {
   var checked_at = 0, attempted_at = Map<Text, Int>()
   for call in since.outgoing_calls("").filter(call => call.text.contains("/orders/{order}")) {
     if call.text.starts_with("GET") {
       checked_at = call.at
     } else {
       key = call.header("idempotency-key")
-      if attempted_at.get(key) is some(earlier) { expect checked_at - earlier >= 45_000 }
+      if attempted_at.get(key) is some(earlier) { expect checked_at - earlier >= pause.ms() }
       attempted_at[key] = call.at
     }
   }
@@ -2350,21 +2320,15 @@ test "a second run is refused while the first has the journal" {
 // One of each dish, of which the even ones arrived. It has `first` off the whole order, and then
 // `second` off the dishes at these positions. A voucher and a card paid for it.
 fn banquet(prices: [Int], first: Int, second: Int, positions: [Int]) -> Order {
-  bill = prices.sum() - first - second + 1500
-  var order = dinner(0, 0, [paid_by(:card, bill - 1000), paid_by(:voucher, 1000)])
-  order.statement.lines.clear()
-  for at, unit_price in prices {
-    item = "dish {at}"
-    order.statement.lines.push(Line { item, quantity: 1, unit_price })
-    order.ticket.handed_over[item] = 1
-    order.trip.picked_up[item] = 1
-    order.trip.delivered[item] = 1 - at % 2
-  }
+  dishes = List.filled_by(prices.size, at => Dish {
+    price: u16(prices[at]),
+    arrived: u8(1 - at % 2),
+    missing: u8(at % 2),
+  })
 
-  order.statement.discounts = [
-    Discount { code: "ALL", amount: first, items: none },
-    Discount { code: "SOME", amount: second, items: positions.map(at => "dish {at}") },
-  ]
+  var order = order_of(dishes, two_discounts(first, second, positions), delivery_fee: 1500)
+  order.statement.payments[0].amount -= 1000
+  order.statement.payments.push(paid_by(:voucher, 1000))
   order
 }
 

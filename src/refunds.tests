@@ -288,7 +288,7 @@ test "a loss that changes counts as changed records, even if it rounds to the sa
   ) fails Concern.records_changed
 }
 
-test "so do payments that can no longer hold the extra" {
+test "payments that can no longer hold the extra count as changed records" {
   expect next_step(3934, [paid_by(:card, 3950)], rounded_plan()) fails Concern.records_changed
 }
 

@@ -1,13 +1,20 @@
-// An order that the tests share.
+// The orders that the tests share.
 import ./loss { Evidence }
 import ./money { Piasters }
-import ./records { Discount, Line, Method, Payment, Quantity, Statement, Ticket, Trip }
+import ./records { Discount, Line, Method, Payment, Quantity, Refund, Statement, Ticket, Trip }
 
 // The record that each service has of an order.
 pub data Order { ticket: Ticket, trip: Trip, statement: Statement }
 
 pub fn Order.evidence(self) -> Evidence {
   Evidence { sources: :both(@ticket, @trip), statement: @statement }
+}
+
+pub fn Order.with_refund(take self, take refund: Refund, to: Str = "card-1") -> Order {
+  edit payment =
+    @statement.payments.first_where(paid => paid.id == to) else panic("the order has that payment")
+  payment.refunds.push(refund)
+  self
 }
 
 // Each payment is named after its method.
@@ -35,4 +42,38 @@ pub fn dinner(koshari: Quantity, feteer: Quantity, payments: [Payment]) -> Order
       payments,
     },
   }
+}
+
+pub data Dish { price: u16, arrived: u8, missing: u8 }
+
+fn dish_name(at: Int) -> Text { "dish {at}" }
+
+pub fn dish_names(positions: [Int]) -> List<Text> { positions.map(at => dish_name(at)) }
+
+// An order of these dishes, which all left the restaurant. A card paid for it in full.
+pub fn order_of(dishes: [Dish], discounts: [Discount], delivery_fee: Piasters = 47) -> Order {
+  var order = dinner(0, 0, []), bill: Int = delivery_fee
+  order.statement.lines.clear()
+  for at, dish in dishes {
+    item = dish_name(at)
+    quantity = Int(dish.arrived) + dish.missing
+    order.statement.lines.push(Line { item, quantity, unit_price: dish.price })
+    order.ticket.handed_over[item] = quantity
+    order.trip.picked_up[item] = quantity
+    order.trip.delivered[item] = dish.arrived
+    bill += quantity * dish.price
+  }
+
+  order.statement.discounts = discounts
+  order.statement.delivery_fee = delivery_fee
+  order.statement.payments = [paid_by(:card, bill - discounts.sum(discount => discount.amount))]
+  order
+}
+
+// Takes `first` off the whole order, and then `second` off the dishes at these positions.
+pub fn two_discounts(first: Piasters, second: Piasters, positions: [Int]) -> List<Discount> {
+  [
+    Discount { code: "ALL", amount: first, items: none },
+    Discount { code: "SOME", amount: second, items: dish_names(positions) },
+  ]
 }
