@@ -22,6 +22,8 @@ pub fn paid_by(method: Method, amount: Piasters) -> Payment {
   Payment { id: "{method.name}-1", method, amount, refunds: [] }
 }
 
+// ## Dinners
+
 // Two koshari and a feteer at 50 pounds each, with 30 pounds off and 15 for delivery. So each dish
 // cost 40 pounds, and the bill is 135. The sources agree that this many of each dish arrived.
 pub fn dinner(koshari: Quantity, feteer: Quantity, payments: [Payment]) -> Order {
@@ -43,6 +45,49 @@ pub fn dinner(koshari: Quantity, feteer: Quantity, payments: [Payment]) -> Order
     },
   }
 }
+
+pub fn card_dinner() -> Order { dinner(2, 0, [paid_by(:card, 13_500)]) }
+
+pub fn card_dinner_with(refund: Refund) -> Order { card_dinner().with_refund(refund) }
+
+pub fn undelivered_dinner() -> Order { dinner(0, 0, [paid_by(:card, 13_500)]) }
+
+// The feteer never arrived, so 40 pounds are owed: 24 to the card, 12 as credit and 4 to the
+// voucher.
+pub fn short_dinner() -> Order {
+  dinner(2, 0, [paid_by(:card, 8100), paid_by(:cash, 4050), paid_by(:voucher, 1350)])
+}
+
+// README.md's order. The feteer never arrived.
+pub fn readme_dinner() -> Order {
+  dinner(2, 0, [paid_by(:card, 10_800), paid_by(:voucher, 2700)])
+}
+
+// The restaurant says that it handed the feteer over.
+pub fn disputed_dinner() -> Order {
+  var order = readme_dinner()
+  order.ticket.handed_over["feteer"] = 1
+  order
+}
+
+// The whole bill was charged to each of two cards.
+pub fn twice_paid_dinner(feteer: Int) -> Order {
+  card = paid_by(:card, 13_500)
+  dinner(2, feteer, [card, Payment { ..card, id: "card-2" }])
+}
+
+// With 20 pounds off, the bill is 145 pounds, and the missing feteer cost 43.34.
+pub fn odd_dinner(payments: [Payment]) -> Order {
+  var order = dinner(2, 0, payments)
+  order.statement.discounts[0].amount = 2000
+  order
+}
+
+pub fn odd_readme_dinner() -> Order {
+  odd_dinner([paid_by(:card, 11_600), paid_by(:voucher, 2900)])
+}
+
+// ## Bills of any dishes
 
 pub data Dish { price: u16, arrived: u8, missing: u8 }
 
