@@ -42,12 +42,11 @@
 - If no discount after the first names items, the loss is never below the exact one, which is what
   pricing with no rounding gives. It's above it by at most a piaster for each discount.
 - Otherwise the earlier roundings carry over. Each discount before the last one that names items can
-  move the loss either way by a further piaster for each line of the bill, plus one. They can also
-  leave a discount worth more than its items, if it makes them almost free.
+  move the loss either way by a further piaster for each line of the bill, plus one.
 
 **Refunds**
 - Any refund on the order counts toward the loss, even if it was meant as goodwill. An order with
-  more back than it lost is repaid, with each refund listed.
+  more back than it lost is repaid.
 - An overcharge is allotted to the payments that the ruling names, each up to what it paid. What's
   still owed goes to those allotments first, in order, each less others' refunds to its payment. The
   rest is split in proportion to what's then left of each payment.
