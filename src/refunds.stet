@@ -215,8 +215,13 @@ fn fitting_plan(
   earlier: Plan?,
   overcharge: Overcharge?,
 ) -> (Plan, List<Share>)? {
-  claim if result is some((_, unsent)) and not unsent.is_empty() {
-    payments.sum(payment => from_others(payment)) < loss + extra
+  claim if result is some((_, unsent)) {
+    (every share in unsent { is_safe(share, payments) })
+      and (unsent.is_empty() or payments.sum(payment => from_others(payment)) < loss + extra)
+  }
+
+  claim if result is some((plan, _)) and earlier is none {
+    plan.loss == loss and plan.extra == extra
   }
 
   due = try with_extra(loss, extra, payments)
@@ -260,6 +265,10 @@ fn fitting_plan(
 // Returns what takes a loss to the next whole pound, or to all that was paid if that's less.
 fn extra_for(loss: Piasters, payments: [Payment], overcharge: Overcharge?) -> Extra {
   proved require loss <= payments.sum(payment => payment.amount)
+  claim loss + result == min((loss + 99) / 100 * 100, payments.sum(payment => payment.amount))
+    or (result == 0 and payments.sum(payment => from_others(payment)) >= loss)
+    or (result == 0
+      and any payment in payments { payment.refunds.any(refund => has_our_key(refund)) })
 
   if payments.sum(payment => others_done_or_pending(payment)) >= loss { return 0 }
   if was_begun_with(divide(loss, payments, overcharge), payments) { return 0 }
